@@ -1,0 +1,63 @@
+// Masses and lengths of time, as the user writes them and as the simulation counts them.
+import decimal
+
+// A tonne. Every whole number of nanograms up to here is exact in the simulation's floats.
+pub const max_nanograms = 1_000_000_000_000_000
+pub type Nanograms = Int where 0 <= it <= max_nanograms
+
+// The balance takes one reading in each tick.
+pub const tick_ms = 50
+pub const tick_seconds: F64 = F64(tick_ms) / 1000.0
+pub const max_ticks = 3_600_000 / tick_ms
+pub type Ticks = Int where 1 <= it <= max_ticks
+
+pub data Mass { nanograms: Nanograms }
+pub data Span { ticks: Ticks }
+
+// A longer suffix comes before any that it ends with.
+table MassUnit | suffix: Str | places: decimal.Places {
+  kilogram     | "kg"        | 12
+  milligram    | "mg"        | 6
+  microgram    | "ug"        | 3
+  gram         | "g"         | 9
+}
+
+pub Mass is Shown {
+  fn text(self) -> Text {
+    unit: MassUnit = if @nanograms >= 1_000_000_000 { :gram } else { :milligram }
+    "{decimal.text(@nanograms, unit.places).without_trailing_zeros()}{unit.suffix}"
+  }
+}
+
+pub Mass is FromText {
+  misfit = "must be a mass such as 220g, 0.1mg or 5ug, in whole nanograms up to 1000kg"
+
+  fn read(text: Str) -> Mass? {
+    unit = try MassUnit.all.first_where(unit => text.ends_with(unit.suffix))
+    Mass {
+      nanograms: try Nanograms.of(try decimal.read(text.trim_suffix(unit.suffix), unit.places)),
+    }
+  }
+}
+
+pub Span is Shown {
+  fn text(self) -> Text { "{seconds(@ticks).without_trailing_zeros()}s" }
+}
+
+pub Span is FromText {
+  misfit = "must be a time such as 1.5s or 250ms, in steps of 50ms up to 3600s"
+
+  fn read(text: Str) -> Span? {
+    ms = if text.strip_suffix("ms") is some(number) {
+      try decimal.read(number, 0)
+    } else {
+      try decimal.read(try text.strip_suffix("s"), 3)
+    }
+
+    if ms % tick_ms != 0 { return none }
+    Span { ticks: try Ticks.of(ms / tick_ms) }
+  }
+}
+
+// Writes a number of ticks in seconds, with two decimal places.
+pub fn seconds(ticks: Int) -> Text { decimal.text(ticks * tick_ms / 10, 2) }
