@@ -1,0 +1,68 @@
+import ./benches { bench_in, lively_room, mass, still_room }
+
+// The signal's RMS error, in nanograms, once the pan has had 5 s to settle.
+fn late_error(weighing: Weighing) -> F64 {
+  ticks = weighing.signal.size
+  var total = 0.0
+  for tick in 100..ticks {
+    total += (weighing.signal[tick] - F64(weighing.true_loads[tick])).powi(2)
+  }
+
+  (total / F64(ticks - 100)).sqrt()
+}
+
+fn long_weighing(room: Room) -> Weighing {
+  simulate(Bench { ..bench_in(room), duration: Span { ticks: 12_000 } }, 1)
+}
+
+test "in a still room the signal settles on the load" {
+  expect late_error(simulate(bench_in(still_room()), each(1..10))) < 1.0
+}
+
+test "the noise and the draft have the strengths that were asked for" {
+  expect late_error(long_weighing(Room { ..still_room(), noise: mass("1mg") }))
+    .is_near(1.0e6, 0.03e6)
+  expect late_error(long_weighing(Room { ..still_room(), draft: mass("1mg") }))
+    .is_near(1.0e6, 0.15e6)
+}
+
+test "the bench shakes with the strength that was asked for" {
+  var rng = random.new(each(1..4)), total = 0.0
+  disturbances = draw_disturbances(Room { ..still_room(), vibration: 100.0 }, edit rng)
+  for step in 0..20_000 {
+    total += disturbances.forces(0.0, F64(step) * 0.005).bench_acceleration.powi(2)
+  }
+
+  expect (total / 20_000.0).sqrt().is_near(100.0e-6, 2.0e-6)
+}
+
+test "vibration reaches the signal in proportion" {
+  gentle = late_error(simulate(bench_in(Room { ..still_room(), vibration: 10.0 }), 1))
+  rough = late_error(simulate(bench_in(Room { ..still_room(), vibration: 100.0 }), 1))
+  expect gentle > 10_000.0
+  expect (rough / gentle).is_near(10.0, 0.01)
+}
+
+test "a seed repeats its weighings, and another seed or number gives another" {
+  first = simulate(bench_in(lively_room(), 7), 3)
+  expect simulate(bench_in(lively_room(), 7), 3) == first
+  expect simulate(bench_in(lively_room(), 8), 3).sample != first.sample
+  expect simulate(bench_in(lively_room(), 7), 13).sample != first.sample
+}
+
+test "only overloads close the switch, and only evaporating samples lose mass" {
+  weighing = simulate(bench_in(lively_room()), each(1..=30))
+  expect weighing.overload_switch.all(is_closed => is_closed == (weighing.sample.kind is :overload))
+  expect (weighing.true_loads[119] < weighing.true_loads[0])
+    == (weighing.sample.kind is :evaporating)
+}
+
+test "a sample evaporates until nothing is left" {
+  sample = Sample { kind: :evaporating, nanograms: 1000, loss_per_second: 400 }
+  expect [0, 19, 49, 50].map(tick => sample.mass_at(tick)) == [980, 600, 0, 0]
+}
+
+test "the signal stays finite on any bench" (design: Design, room: Room, seed: Int, number: u8) {
+  weighing = simulate(Bench { design, room, duration: Span { ticks: 10 }, seed }, number)
+  expect weighing.signal.all(reading => reading.abs() < 1.0e17)
+}
