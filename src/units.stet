@@ -11,6 +11,9 @@ pub const tick_seconds: F64 = F64(tick_ms) / 1000.0
 pub const max_ticks = 3_600_000 / tick_ms
 pub type Ticks = Int where 1 <= it <= max_ticks
 
+// A number of display steps.
+pub type Digits = Int where 0 <= it
+
 pub data Mass { nanograms: Nanograms }
 pub data Span { ticks: Ticks }
 
@@ -61,3 +64,9 @@ pub Span is FromText {
 
 // Writes a number of ticks in seconds, with two decimal places.
 pub fn seconds(ticks: Int) -> Text { decimal.text(ticks * tick_ms / 10, 2) }
+
+// Splits a filter's or a stability test's text, such as mean:1s:2, into its three parts.
+pub fn read_setting(text: Str) -> (Str, Span, Digits)? {
+  [name, span, count] = text.split(':').list() else return none
+  (name, try Span.read(span), try Digits.of(try count.parse_digits(10)))
+}
