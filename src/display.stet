@@ -1,0 +1,71 @@
+// What the balance shows: the filtered signal in whole digits, with or without the stable mark.
+// This is the balance's firmware, so it's given the sensors and never the true load.
+import decimal
+import ./filter { Filter }
+import ./stability { Test }
+import ./units { Mass }
+
+pub type Step = Mass where it.nanograms >= 1, "must be more than zero"
+
+pub data Candidate { filter: Filter, stability: Test }
+
+// The weights are in nanograms.
+pub type Display = moving(Int) | stable(Int) | overload
+
+// Returns the filter's output, rounded to the nearest digit.
+pub fn read_digits(filter: Filter, step: Step, signal: [F64]) -> List<Int> {
+  claim result.size == signal.size
+
+  digit = F64(step.nanograms)
+  filter.apply(signal, digit).map(level => {
+    (level / digit).round().to_int() else panic("a reading is out of range")
+  })
+}
+
+// Returns the display at each tick. The overload switch overrides the stability test's answer, and
+// has no way to influence it.
+pub fn show(
+  candidate: Candidate,
+  step: Step,
+  signal: [F64],
+  overload_switch: [Bool],
+) -> List<Display> uses nothing {
+  require overload_switch.size == signal.size
+  claim result.size == signal.size
+  claim every shown in result {
+    if shown is :moving(weight) | :stable(weight) { weight % step.nanograms == 0 }
+  }
+
+  claim every tick, shown in result { (shown is :overload) == overload_switch[tick] }
+  claim every tick, shown in result {
+    if not overload_switch[tick] {
+      (shown is :stable(_))
+        == candidate.stability.passes(read_digits(candidate.filter, step, signal)[..tick + 1])
+    }
+  }
+
+  digits = read_digits(candidate.filter, step, signal)
+  List.filled_by(signal.size, tick => {
+    weight = digits[tick] * step.nanograms
+    if overload_switch[tick] {
+      Display.overload
+    } else if candidate.stability.passes(digits[..tick + 1]) {
+      Display.stable(weight)
+    } else {
+      Display.moving(weight)
+    }
+  })
+}
+
+// Writes a mass in grams, with as many decimal places as the step needs. A mass that isn't
+// displayed, such as a true load, gets as many more as it takes to be exact.
+pub fn grams(nanograms: Int, step: Step) -> Text {
+  var places: decimal.Places = 9, count = nanograms, step_count = Int(step.nanograms)
+  while places > 0 and step_count % 10 == 0 and count % 10 == 0 {
+    places -= 1
+    count /= 10
+    step_count /= 10
+  }
+
+  decimal.text(count, places)
+}
