@@ -1,0 +1,83 @@
+// Compares what the display showed in one weighing with what was really on the pan.
+import ./display { Display }
+import ./units { Mass }
+
+// A weight that had the stable mark while it was wrong. Both masses are in nanograms.
+pub data WrongReading { shown: Int, true_load: Int }
+
+// An unbroken run of wrong readings, from one tick to another, including both.
+pub data FalseApproval { first_tick: Int, last_tick: Int, worst: WrongReading }
+
+pub data Verdict { first_stable_tick: Int?, false_approvals: List<FalseApproval> }
+
+pub fn WrongReading.error(self) -> Int { @shown - @true_load }
+
+// What no candidate should ever do: mark a weight as stable when it's off by more than the
+// tolerance.
+pub spec fn approves_wrongly(shown: Display, true_load: Int, tolerance: Mass) -> Bool {
+  shown is :stable(weight)
+    and not (true_load - tolerance.nanograms <= weight <= true_load + tolerance.nanograms)
+}
+
+spec fn covers(approvals: [FalseApproval], tick: Int) -> Bool {
+  any approval in approvals { approval.first_tick <= tick <= approval.last_tick }
+}
+
+fn wrong_reading(shown: Display, true_load: Int, tolerance: Mass) -> WrongReading? {
+  :stable(weight) = shown else return none
+  reading = WrongReading { shown: weight, true_load }
+  if reading.error().abs() > tolerance.nanograms { reading } else { none }
+}
+
+// Extends the last false approval if it ran up to this tick, and otherwise starts another.
+fn record(edit approvals: List<FalseApproval>, tick: Int, reading: WrongReading) {
+  if edit approvals.last() is some(last) and last.last_tick == tick - 1 {
+    last.last_tick = tick
+    if reading.error().abs() > last.worst.error().abs() { last.worst = reading }
+  } else {
+    approvals.push(FalseApproval { first_tick: tick, last_tick: tick, worst: reading })
+  }
+}
+
+fn find_false_approvals(
+  displays: [Display],
+  true_loads: [Int],
+  tolerance: Mass,
+) -> List<FalseApproval> {
+  require true_loads.size == displays.size
+
+  var approvals = List<FalseApproval>()
+  for tick, shown in displays {
+    invariant every approval in approvals { 0 <= approval.first_tick <= approval.last_tick < tick }
+    invariant every past in 0..tick {
+      covers(approvals, past) == approves_wrongly(displays[past], true_loads[past], tolerance)
+    }
+
+    if wrong_reading(shown, true_loads[tick], tolerance) is some(reading) {
+      record(edit approvals, tick, reading)
+    }
+  }
+
+  approvals
+}
+
+pub fn judge(displays: [Display], true_loads: [Int], tolerance: Mass) -> Verdict {
+  require true_loads.size == displays.size
+
+  // The false approvals cover every wrong reading that had the mark, and nothing else.
+  claim every tick, shown in displays {
+    covers(result.false_approvals, tick) == approves_wrongly(shown, true_loads[tick], tolerance)
+  }
+
+  claim every approval in result.false_approvals {
+    0 <= approval.first_tick <= approval.last_tick < displays.size
+  }
+
+  claim result.false_approvals.is_empty()
+    == every tick, shown in displays { not approves_wrongly(shown, true_loads[tick], tolerance) }
+
+  Verdict {
+    first_stable_tick: displays.find_where(shown => shown is :stable(_)),
+    false_approvals: find_false_approvals(displays, true_loads, tolerance),
+  }
+}
