@@ -1,0 +1,81 @@
+// The command line, and the study that it describes.
+import cli
+import ./display { Candidate, Step }
+import ./filter { Filter }
+import ./pan { Capacity, Design, ServoDamping, ServoHz }
+import ./stability { Test }
+import ./study { Count, Study }
+import ./units { Mass, Span }
+import ./weighing { Bench, Room, Vibration }
+
+// Simulates a precision balance, and tries every filter with every stability test on the same
+// seeded weighings. It lists each false approval, and recommends the quickest candidate that had
+// none.
+pub data Options {
+  // a filter to try: mean:TIME:PASSES, lowpass:TIME:PASSES or adaptive:TIME:DIGITS
+  filters: List<Filter>,
+  tests: List<Test>,  // a stability test to try: band:TIME:DIGITS or trend:TIME:DIGITS
+  weighings: Count = 100,  // how many weighings to simulate
+  seed: Int = 1,  // chooses the weighings
+  duration: Span = span("12s"),  // how long each weighing is watched
+  tolerance: Mass?,  // how far off a stable weight may be (default: two steps)
+  capacity: Capacity = mass("220g"),  // the heaviest load that isn't an overload
+  step: Step = mass("0.1mg"),  // the display step
+  servo: ServoHz = 6.0,  // the feedback loop's natural frequency
+  damping: ServoDamping = 0.8,  // the feedback loop's damping ratio
+  vibration: Vibration = 60.0,  // the bench's RMS acceleration, in micrometers per second squared
+  draft: Mass = mass("0.02mg"),  // the air's RMS force on the pan
+  noise: Mass = mass("0.1mg"),  // the RMS electrical noise in one reading
+  evaporation: Mass = mass("0.1mg"),  // the most that an evaporating sample loses in a second
+} where 2 * step.nanograms <= capacity.nanograms, "--capacity must be at least two steps"
+
+pub Options is cli.Cli {
+  filters as "-f --filter FILTER"
+  tests as "-t --test TEST"
+  weighings as "-n --weighings N"
+  duration as "--duration TIME"
+  tolerance as "--tolerance MASS"
+  capacity as "--capacity MASS"
+  step as "--step MASS"
+  servo as "--servo HZ"
+  damping as "--damping RATIO"
+  vibration as "--vibration RMS"
+  draft as "--draft MASS"
+  noise as "--noise MASS"
+  evaporation as "--evaporation MASS"
+}
+
+fn mass(text: Str) -> Mass { Mass.read(text) else panic("a default isn't a mass") }
+fn span(text: Str) -> Span { Span.read(text) else panic("a default isn't a time") }
+
+const default_filters: List<Filter> = [
+  :mean(span("0.5s"), 2),
+  :mean(span("0.5s"), 3),
+  :lowpass(span("0.1s"), 4),
+  :adaptive(span("1.5s"), 50),
+]
+
+const default_tests: List<Test> = [
+  :band(span("0.5s"), 1),
+  :band(span("1s"), 1),
+  :band(span("2s"), 1),
+  :trend(span("2s"), 1),
+]
+
+fn Options.candidates(self) -> List<Candidate> {
+  filters = if @filters.is_empty() { default_filters } else { @filters }
+  tests = if @tests.is_empty() { default_tests } else { @tests }
+  filters.flat_map(filter => tests.map(stability => Candidate { filter, stability }))
+}
+
+pub fn Options.study(self) -> Study {
+  design = Design { capacity: @capacity, servo_hz: @servo, servo_damping: @damping }
+  room = Room { vibration: @vibration, draft: @draft, noise: @noise, evaporation: @evaporation }
+  Study {
+    bench: Bench { design, room, duration: @duration, seed: @seed },
+    weighings: @weighings,
+    step: @step,
+    tolerance: @tolerance else Mass { nanograms: 2 * @step.nanograms },
+    candidates: @candidates(),
+  }
+}

@@ -1,0 +1,32 @@
+import ./benches { bench_in, mass, still_room }
+import ./units { Span }
+
+fn study_of(candidates: Int) -> Study {
+  candidate = Candidate {
+    filter: :mean(Span { ticks: 1 }, 1),
+    stability: :band(Span { ticks: 1 }, 0),
+  }
+
+  Study {
+    bench: bench_in(still_room()),
+    weighings: 1,
+    step: mass("0.1mg"),
+    tolerance: mass("0.2mg"),
+    candidates: List.filled(candidates, candidate),
+  }
+}
+
+test "a wait that may be longer than it was watched for says so" {
+  score = Score { waits: [10, 20, 30], unsettled: 1, total_wait: 180, false_approvals: 0 }
+  expect mean_wait(score) == ">2.25"
+  expect [50, 75, 76, 100].map(percent => percentile_wait(study_of(1), score, percent))
+    == ["1.00", "1.50", ">6.00", ">6.00"]
+}
+
+test "a clean record means less when there were more candidates" {
+  score = Score { waits: List.filled(300, 1), unsettled: 0, total_wait: 300, false_approvals: 0 }
+  expect unseen_percent(study_of(1), score).is_near(1.0, 0.01)  // the rule of three
+  expect unseen_percent(study_of(20), score).is_near(2.0, 0.03)
+}
+
+expect [250_000, -1].map(error => error_milligrams(error)) == ["+0.250000", "-0.000001"]
