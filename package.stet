@@ -4,5 +4,6 @@ stet 55 sha384:26ddffcae810c9e652173bd82c143449b901fbec22662ef3d37be99e9c436ea6b
 limits src/main.stet
   nobody may use files, network, programs
   only src/main may use ports
-  // Neither the firmware nor anything else can simulate a weighing to find out its true load.
+  // A filter or a stability test can't simulate a weighing to find out its true load.
   only src/study may use src/weighing.simulate
+  only src/study, src/trace may use src/study.Study.record

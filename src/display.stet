@@ -57,8 +57,8 @@ pub fn show(
   })
 }
 
-// Writes a mass in grams, with as many decimal places as the step needs. A mass that isn't
-// displayed, such as a true load, gets as many more as it takes to be exact.
+// Writes a mass in grams, with as many decimal places as the step needs. It never rounds, so a
+// mass that isn't a multiple of the step would get more.
 pub fn grams(nanograms: Int, step: Step) -> Text {
   var places: decimal.Places = 9, count = nanograms, step_count = Int(step.nanograms)
   while places > 0 and step_count % 10 == 0 and count % 10 == 0 {

@@ -23,7 +23,7 @@ spec fn covers(approvals: [FalseApproval], tick: Int) -> Bool {
   any approval in approvals { approval.first_tick <= tick <= approval.last_tick }
 }
 
-fn wrong_reading(shown: Display, true_load: Int, tolerance: Mass) -> WrongReading? {
+pub fn wrong_reading(shown: Display, true_load: Int, tolerance: Mass) -> WrongReading? {
   :stable(weight) = shown else return none
   reading = WrongReading { shown: weight, true_load }
   if reading.error().abs() > tolerance.nanograms { reading } else { none }

@@ -1,4 +1,5 @@
 // These tests run the real main on a simulated machine.
+import decimal
 import server/scenarios { CommandResult, run_command }
 
 fn with_tool(scene: fn()) { scenarios.run(main, autostart: false, scene) }
@@ -69,5 +70,38 @@ test "options that are out of range are refused" with scenarios {
     expect run_command("-t band:1s") == refusal(
       "--test must be band:TIME:DIGITS or trend:TIME:DIGITS, with a time in steps of 50ms"
     )
+  })
+}
+
+test "a trace shows the same false approval as the report" with scenarios {
+  with_tool(() => {
+    lines = run_command("--trace 2 -f mean:0.5s:2 -t band:50ms:100 -t band:1s:1").stdout
+      .lines()
+      .map(line => line.words().list().join(" "))
+    expect lines.size == 4 + 240
+    expect lines[2..4] == ["mean:0.5s:2 mean:0.5s:2", "s true g coil g band:0.05s:100 band:1s:1"]
+    wrong = lines[4..].filter(line => line.contains("!"))
+    expect wrong.map(line => line.first_bytes(4)) == ["1.30", "1.35", "1.40"]
+    expect wrong[0].starts_with("1.30 38.890948306 ")
+    expect wrong[0].ends_with(" ! 38.8847 38.8847")
+    expect lines[243].ends_with(" * 38.8910 * 38.8910")
+  })
+}
+
+test "a trace of an overload shows no weight and no mark" with scenarios {
+  with_tool(() => {
+    result = run_command("--trace 10 -f mean:50ms:1 -t band:50ms:99999999")
+    expect result.stdout.lines()[4..].count(line => line.ends_with(" overload")) == 240
+  })
+}
+
+test "every weight in a trace is a multiple of an odd step" with scenarios {
+  with_tool(() => {
+    result = run_command("--trace 3 --step 0.7mg -f lowpass:0.1s:4 -t band:1s:1")
+    expect result.stdout.lines().size == 4 + 240
+    for line in result.stdout.lines()[4..] {
+      weight = line.words().list().last() else panic("an empty row")
+      expect decimal.read(weight, 4) is some(tenths) and tenths % 7 == 0
+    }
   })
 }

@@ -15,6 +15,7 @@ pub data Options {
   // a filter to try: mean:TIME:PASSES, lowpass:TIME:PASSES or adaptive:TIME:DIGITS
   filters: List<Filter>,
   tests: List<Test>,  // a stability test to try: band:TIME:DIGITS or trend:TIME:DIGITS
+  trace: Count?,  // print every reading of this weighing, in place of the comparison
   weighings: Count = 100,  // how many weighings to simulate
   seed: Int = 1,  // chooses the weighings
   duration: Span = span("12s"),  // how long each weighing is watched
@@ -32,6 +33,7 @@ pub data Options {
 pub Options is cli.Cli {
   filters as "-f --filter FILTER"
   tests as "-t --test TEST"
+  trace as "--trace WEIGHING"
   weighings as "-n --weighings N"
   duration as "--duration TIME"
   tolerance as "--tolerance MASS"

@@ -3,7 +3,7 @@ import decimal
 import unicode { Align }
 import ./display { Candidate, grams }
 import ./study { Comparison, Score, Study }
-import ./units { seconds }
+import ./units { exact_grams, seconds }
 import ./weighing { Bench }
 
 pub fn comparison_text(study: Study, comparison: Comparison) -> Text {
@@ -55,8 +55,6 @@ fn false_approvals(study: Study, comparison: Comparison) -> Text {
   "False approvals, each with its worst reading:\n"
     + unicode.format_table([heading] + rows, alignments)
 }
-
-fn exact_grams(nanograms: Int) -> Text { decimal.text(nanograms, 9) }
 
 fn error_milligrams(nanograms: Int) -> Text {
   "{if nanograms > 0 { "+" } else { "" }}{decimal.text(nanograms, 6)}"

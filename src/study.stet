@@ -30,6 +30,8 @@ pub data Score {
 // `recommended` is a position in that order.
 pub data Comparison { trials: List<Trial>, scores: List<Score>, recommended: Int? }
 
+pub fn Study.record(self, number: Int) -> Weighing { weighing.simulate(@bench, number) }
+
 // This is where a weighing reaches a candidate, and only its sensors are passed on.
 pub fn Study.displays(self, candidate: Candidate, recorded: Weighing) -> List<Display> {
   display.show(candidate, @step, recorded.signal, recorded.overload_switch)
@@ -64,7 +66,7 @@ fn Study.run_trial(self, number: Int) -> Trial {
     result.verdicts[at] == @verdict(candidate, weighing.simulate(@bench, number))
   }
 
-  recorded = weighing.simulate(@bench, number)
+  recorded = @record(number)
   Trial {
     sample: recorded.sample,
     verdicts: @candidates.map(candidate => @verdict(candidate, recorded)),
