@@ -131,6 +131,14 @@ spec fn is_never_wrong(study: Study, candidate: Candidate, recorded: Weighing) -
 }
 
 pub fn Study.compare(self) -> Comparison uses nothing {
+  // Every candidate is judged on every weighing, and no candidate has a say in the weighings.
+  claim result.trials.size == @weighings
+  claim every index, trial in result.trials {
+    every at, candidate in @candidates {
+      trial.verdicts[at] == @verdict(candidate, weighing.simulate(@bench, index + 1))
+    }
+  }
+
   // The recommended candidate didn't mark a wrong weight at any moment of any weighing.
   claim if result.recommended is some(best) {
     every index in 0..@weighings {
