@@ -49,6 +49,8 @@ fn find_false_approvals(
   var approvals = List<FalseApproval>()
   for tick, shown in displays {
     invariant every approval in approvals { 0 <= approval.first_tick <= approval.last_tick < tick }
+
+    // So far, the approvals cover exactly the ticks that were wrong.
     invariant every past in 0..tick {
       covers(approvals, past) == approves_wrongly(displays[past], true_loads[past], tolerance)
     }
