@@ -13,3 +13,16 @@
 4. A candidate with any false approval in the trials is never recommended.
 5. Every approval of a wrong reading is reported, and no right reading is reported as wrong.
 6. Every candidate gets the same weighings, and the same seed gives the same weighings again.
+
+## Other rules
+- A weighing starts as the sample touches a tared, empty pan, with the mark off and the test's history empty. So a mark that lingers from before the sample arrived isn't modeled.
+- The sample is let go over 0.1 to 0.4 s. Its true load is its whole mass from the start, and its wait is counted from the start to the first mark, right or wrong.
+- Loads range up to the capacity, and light ones are commoner. An overload exceeds it by anything from a nanogram to half the capacity, and shows no weight at all.
+- Weighings whose numbers end in 3, 6 or 9 evaporate, each at its own steady rate until nothing is left. Those that end in 0 are overloads.
+- A weighing depends on the seed and its number, and not on how many weighings there are, so `--trace` takes any number.
+- A stability test can't pass until it has seen its whole window.
+- Candidates are ranked by mean wait, and a tie goes to the one that's listed first. One that never shows the mark isn't recommended.
+- The confidence bound under the recommendation allows for how many candidates were tried.
+- A reading halfway between two steps rounds away from zero.
+- The pan's moving mass is half the capacity, and the coil can lift 1.2 times the capacity. The disturbances' defaults don't scale with `--capacity` or `--step`.
+- Masses are whole nanograms up to 1000 kg, times are at most 3600 s, a filter has at most 16 passes, and the capacity is at least two steps. The servo is from 1 to 20 Hz with a damping from 0.3 to 2, where the loop is stable, and vibration is at most 1 m/s². Anything else is refused, and never rounded.
