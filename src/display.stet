@@ -12,14 +12,24 @@ pub data Candidate { filter: Filter, stability: Test }
 // The weights are in nanograms.
 pub type Display = moving(Int) | stable(Int) | overload
 
+// Returns the whole number of steps that's nearest to this level, which is in nanograms.
+fn nearest_digit(level: F64, step: Step) -> Int {
+  // The display is never off by more than half a step. The extra thousandth is for float error.
+  claim if level.abs() <= 1.0e12 * F64(step.nanograms) {
+    (F64(result) - level / F64(step.nanograms)).abs() <= 0.501
+  }
+
+  (level / F64(step.nanograms)).round().to_int() else panic("a reading is out of range")
+}
+
 // Returns the filter's output, rounded to the nearest digit.
 pub fn read_digits(filter: Filter, step: Step, signal: [F64]) -> List<Int> {
   claim result.size == signal.size
+  claim every tick, digit in result {
+    digit == nearest_digit(filter.apply(signal, F64(step.nanograms))[tick], step)
+  }
 
-  digit = F64(step.nanograms)
-  filter.apply(signal, digit).map(level => {
-    (level / digit).round().to_int() else panic("a reading is out of range")
-  })
+  filter.apply(signal, F64(step.nanograms)).map(level => nearest_digit(level, step))
 }
 
 // Returns the display at each tick. The overload switch overrides the stability test's answer, and
@@ -41,6 +51,13 @@ pub fn show(
     if not overload_switch[tick] {
       (shown is :stable(_))
         == candidate.stability.passes(read_digits(candidate.filter, step, signal)[..tick + 1])
+    }
+  }
+
+  // The weight, with or without the mark, is the last of the readings that the test was given.
+  claim every tick, shown in result {
+    if shown is :moving(weight) | :stable(weight) {
+      weight == read_digits(candidate.filter, step, signal)[tick] * step.nanograms
     }
   }
 
