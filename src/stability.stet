@@ -25,8 +25,25 @@ pub Test is FromText {
   }
 }
 
+spec fn differ_by_at_most(readings: [Int], limit: Int) -> Bool {
+  every a in readings {
+    every b in readings { a - b <= limit }
+  }
+}
+
 // Says whether the last of these readings may be marked as stable.
 pub fn Test.passes(self, history: [Int]) -> Bool uses nothing {
+  // Nothing passes until the whole window has been seen, and nothing before the window counts.
+  claim if self is :band(window, limit) {
+    start = history.size - 1 - window.ticks
+    result == (start >= 0 and differ_by_at_most(history[start..], limit))
+  }
+
+  claim if self is :trend(window, limit) {
+    start = history.size - 1 - window.ticks
+    result == (start >= 0 and is_level(history[start..], limit))
+  }
+
   match self {
     :band(window, limit) =>
       history.size > window.ticks and is_within_band(recent(history, window), limit)
@@ -41,9 +58,7 @@ fn recent(history: [Int], window: Span) -> [Int] { history.last_items(window.tic
 // Says whether the highest reading is at most `limit` above the lowest.
 fn is_within_band(readings: [Int], limit: Digits) -> Bool {
   require not readings.is_empty()
-  claim result == every a in readings {
-    every b in readings { a - b <= limit }
-  }
+  claim result == differ_by_at_most(readings, limit)
 
   highest = readings.max() else never
   lowest = readings.min() else never
