@@ -23,6 +23,24 @@ spec fn covers(approvals: [FalseApproval], tick: Int) -> Bool {
   any approval in approvals { approval.first_tick <= tick <= approval.last_tick }
 }
 
+// The approval's worst reading is one that had the mark during it, and no other was further off.
+spec fn names_its_worst(approval: FalseApproval, displays: [Display], true_loads: [Int]) -> Bool {
+  WrongReading { shown, true_load } = approval.worst
+  0 <= approval.first_tick <= approval.last_tick < min(displays.size, true_loads.size)
+    and (any tick in approval.first_tick..=approval.last_tick {
+      displays[tick] == :stable(shown) and true_loads[tick] == true_load
+    })
+    and every tick in approval.first_tick..=approval.last_tick {
+      displays[tick] is :stable(weight)
+        and (weight - true_loads[tick]).abs() <= (shown - true_load).abs()
+    }
+}
+
+// The approvals are in order of time, and there's at least one other reading between any two.
+spec fn are_separate(approvals: [FalseApproval]) -> Bool {
+  every at in 1..approvals.size { approvals[at - 1].last_tick + 1 < approvals[at].first_tick }
+}
+
 pub fn wrong_reading(shown: Display, true_load: Int, tolerance: Mass) -> WrongReading? {
   :stable(weight) = shown else return none
   reading = WrongReading { shown: weight, true_load }
@@ -55,6 +73,9 @@ fn find_false_approvals(
       covers(approvals, past) == approves_wrongly(displays[past], true_loads[past], tolerance)
     }
 
+    invariant are_separate(approvals)
+    invariant every approval in approvals { names_its_worst(approval, displays, true_loads) }
+
     if wrong_reading(shown, true_loads[tick], tolerance) is some(reading) {
       record(edit approvals, tick, reading)
     }
@@ -77,6 +98,18 @@ pub fn judge(displays: [Display], true_loads: [Int], tolerance: Mass) -> Verdict
 
   claim result.false_approvals.is_empty()
     == every tick, shown in displays { not approves_wrongly(shown, true_loads[tick], tolerance) }
+
+  // Each unbroken run is one occasion, which is described by its worst reading.
+  claim are_separate(result.false_approvals)
+  claim every approval in result.false_approvals { names_its_worst(approval, displays, true_loads) }
+
+  // The wait ends at the first mark, right or wrong.
+  claim match result.first_stable_tick {
+    some(first) => 0 <= first < displays.size
+      and displays[first] is :stable(_)
+      and every tick in 0..first { displays[tick] is not :stable(_) }
+    none => every shown in displays { shown is not :stable(_) }
+  }
 
   Verdict {
     first_stable_tick: displays.find_where(shown => shown is :stable(_)),
