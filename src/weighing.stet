@@ -46,8 +46,14 @@ fn whole(nanograms: F64) -> Int {
   nanograms.round().to_int() else panic("a mass is out of range")
 }
 
-// Light loads are the commoner ones. An overload is by anything from a nanogram to half the
-// capacity, evenly in orders of magnitude, since the slight ones are the hardest to notice.
+// An overload is by anything from a nanogram to half the capacity, evenly in orders of magnitude,
+// since the slight ones are the hardest to notice. `size` is from 0 to 1.
+fn excess_load(capacity: Int, size: F64) -> Int {
+  largest = max(capacity / 2, 1)
+  F64(largest).pow(size).round().to_int(1, largest) else panic("an overload is out of range")
+}
+
+// Light loads are the commoner ones.
 fn draw_sample(bench: Bench, number: Int, edit rng: Rng) -> Sample {
   capacity = bench.design.capacity.nanograms
   size = rng.float()
@@ -63,7 +69,7 @@ fn draw_sample(bench: Bench, number: Int, edit rng: Rng) -> Sample {
         loss_per_second: whole(F64(bench.room.evaporation.nanograms) * volatility),
       }
     }
-    :overload => Sample { kind, nanograms: capacity + whole((1.0 + F64(capacity) / 2.0).pow(size)) }
+    :overload => Sample { kind, nanograms: capacity + excess_load(capacity, size) }
   }
 }
 
@@ -146,6 +152,12 @@ pub fn simulate(bench: Bench, number: Int) -> Weighing uses nothing {
   claim result.overload_switch.size == bench.duration.ticks
   claim every tick, load in result.true_loads {
     result.overload_switch[tick] == (load > bench.design.capacity.nanograms)
+  }
+
+  // The weighings that end in 0 are the overloads, and stay above the capacity to the end.
+  claim (result.sample.kind is :overload) == (number % 10 == 0)
+  claim if result.sample.kind is :overload {
+    every load in result.true_loads { load > bench.design.capacity.nanograms }
   }
 
   var rng = random.stream(bench.seed, number)

@@ -57,6 +57,58 @@ test "only overloads close the switch, and only evaporating samples lose mass" {
     == (weighing.sample.kind is :evaporating)
 }
 
+// The samples of one kind among the first 10,000 weighings, which needn't be simulated for this.
+fn samples_of(kind: Kind, bench: Bench) -> List<Sample> {
+  samples = List.filled_by(10_000, index => {
+    var rng = random.stream(bench.seed, index + 1)
+    draw_sample(bench, index + 1, edit rng)
+  })
+
+  samples.filter(sample => sample.kind == kind)
+}
+
+fn bench_with_capacity(capacity: Str) -> Bench {
+  bench = bench_in(lively_room())
+  Bench { ..bench, design: Design { ..bench.design, capacity: mass(capacity) } }
+}
+
+fn excesses(bench: Bench) -> List<Int> {
+  samples_of(:overload, bench).map(sample => sample.nanograms - bench.design.capacity.nanograms)
+}
+
+test "an overload is by anything from a nanogram to half the capacity" {
+  bench = bench_with_capacity(each("0.002ug", "0.003ug", "0.01ug", "200g", "1000kg"))
+  half = bench.design.capacity.nanograms / 2
+  expect excesses(bench).min() == 1
+  expect excesses(bench).max() is some(largest) and half * 8 / 10 < largest <= half
+}
+
+test "slight overloads are tried as often as gross ones" {
+  // Half of 200 g is 11 orders of magnitude above a nanogram, so each should get about 91 of 1,000.
+  all = excesses(bench_with_capacity("200g"))
+  for order in 0..11 {
+    expect 60 <= all.count(excess => 10.pow(order) <= excess < 10.pow(order + 1)) <= 120
+  }
+}
+
+test "other loads range up to the capacity, and half are under a quarter of it" {
+  loads = samples_of(each(Kind.solid, :evaporating), bench_with_capacity("200g"))
+    .map(sample => F64(sample.nanograms) / 200.0e9)
+    .sorted_by(fraction => fraction)
+  expect 0.0 <= loads[0] < 0.0001
+  expect loads[loads.size / 2].is_near(0.25, 0.03)
+  expect 0.99 < loads[loads.size - 1] <= 1.0
+}
+
+test "rates of evaporation are spread evenly, up to the one that was asked for" {
+  rates = samples_of(:evaporating, bench_in(Room { ..still_room(), evaporation: mass("1mg") }))
+    .map(sample => sample.loss_per_second)
+    .sorted()
+  expect 0 <= rates[0] < 10_000
+  expect 460_000 < rates[rates.size / 2] < 540_000
+  expect 990_000 < rates[rates.size - 1] <= 1_000_000
+}
+
 test "a sample evaporates until nothing is left" {
   sample = Sample { kind: :evaporating, nanograms: 1000, loss_per_second: 400 }
   expect [0, 19, 49, 50].map(tick => sample.mass_at(tick)) == [980, 600, 0, 0]
