@@ -3,7 +3,7 @@ import parallel
 import ./display { Candidate, Display, Step }
 import ./judge { Verdict, approves_wrongly }
 import ./units { Mass }
-import ./weighing { Bench, Sample, Weighing }
+import ./weighing { Bench, Kind, Sample, Weighing }
 
 pub type Count = Int where 1 <= it, "must be at least 1"
 
@@ -34,6 +34,18 @@ pub fn Study.record(self, number: Int) -> Weighing { weighing.simulate(@bench, n
 
 // This is where a weighing reaches a candidate, and only its sensors are passed on.
 pub fn Study.displays(self, candidate: Candidate, recorded: Weighing) -> List<Display> {
+  // The weight and the mark are this candidate's, in the study's own step.
+  spec digits = display.read_digits(candidate.filter, @step, recorded.signal)
+  claim every tick, shown in result {
+    match shown {
+      :moving(weight) => weight == digits[tick] * @step.nanograms
+        and not candidate.stability.passes(digits[..tick + 1])
+      :stable(weight) =>
+        weight == digits[tick] * @step.nanograms and candidate.stability.passes(digits[..tick + 1])
+      :overload => recorded.overload_switch[tick]
+    }
+  }
+
   display.show(candidate, @step, recorded.signal, recorded.overload_switch)
 }
 
@@ -56,14 +68,46 @@ pub proof fn overload_is_never_stable(study: Study, candidate: Candidate, number
   }
 }
 
+spec fn is_never_wrong(study: Study, candidate: Candidate, recorded: Weighing) -> Bool {
+  every tick, shown in study.displays(candidate, recorded) {
+    not approves_wrongly(shown, recorded.true_loads[tick], study.tolerance)
+  }
+}
+
+spec fn first_mark(study: Study, candidate: Candidate, recorded: Weighing) -> Int? {
+  study.displays(candidate, recorded).find_where(shown => shown is :stable(_))
+}
+
 fn Study.verdict(self, candidate: Candidate, recorded: Weighing) -> Verdict {
+  // It's what this candidate showed that's judged, against the true load and the study's tolerance.
+  claim result == judge.judge(@displays(candidate, recorded), recorded.true_loads, @tolerance)
+  claim result.false_approvals.is_empty() == is_never_wrong(self, candidate, recorded)
+  claim result.first_stable_tick == first_mark(self, candidate, recorded)
+
   judge.judge(@displays(candidate, recorded), recorded.true_loads, @tolerance)
+}
+
+// Says whether the trial has all that the score needs to know of this candidate in this weighing.
+spec fn sums_up(trial: Trial, study: Study, at: Int, number: Int) -> Bool {
+  recorded = weighing.simulate(study.bench, number)
+  0 <= at < study.candidates.size
+    and trial.verdicts.size == study.candidates.size
+    and trial.sample == recorded.sample
+    and trial.verdicts[at].first_stable_tick == first_mark(study, study.candidates[at], recorded)
+    and trial.verdicts[at].false_approvals.is_empty()
+      == is_never_wrong(study, study.candidates[at], recorded)
 }
 
 fn Study.run_trial(self, number: Int) -> Trial {
   claim result.verdicts.size == @candidates.size
   claim every at, candidate in @candidates {
     result.verdicts[at] == @verdict(candidate, weighing.simulate(@bench, number))
+  }
+
+  claim result.sample == weighing.simulate(@bench, number).sample
+  claim every at in 0..@candidates.size { sums_up(result, self, at, number) }
+  claim if result.sample.kind is :overload {
+    every verdict in result.verdicts { verdict.first_stable_tick is none }
   }
 
   recorded = @record(number)
@@ -73,9 +117,41 @@ fn Study.run_trial(self, number: Int) -> Trial {
   }
 }
 
+// How many ticks a weighing counts for. One that never got the mark counts as its whole duration,
+// unless it's an overload, which shouldn't get one.
+spec fn wait(mark: Int?, kind: Kind, duration_ticks: Int) -> Int {
+  if mark is some(tick) { tick + 1 } else if kind is :overload { 0 } else { duration_ticks }
+}
+
+spec fn Trial.mark(self, at: Int) -> Int? { (try @verdicts.get(at)).first_stable_tick }
+
+spec fn total_wait(trials: [Trial], at: Int, duration_ticks: Int) -> Int {
+  trials.sum(trial => wait(trial.mark(at), trial.sample.kind, duration_ticks))
+}
+
 fn score(trials: [Trial], at: Int, duration_ticks: Int) -> Score {
+  claim result.false_approvals == trials.sum(trial => trial.verdicts[at].false_approvals.size)
   claim (result.false_approvals == 0)
     == every trial in trials { trial.verdicts[at].false_approvals.is_empty() }
+
+  // There's a wait for each weighing that got the mark, up to the end of that reading.
+  claim result.waits.is_sorted()
+  claim is_permutation(
+    result.waits,
+    trials
+      .filter(trial => trial.mark(at) is not none)
+      .map(trial => wait(trial.mark(at), trial.sample.kind, duration_ticks)),
+  )
+  claim result.waits.is_empty() == every trial in trials { trial.mark(at) is none }
+  claim result.unsettled
+    == trials.count(trial => trial.mark(at) is none and trial.sample.kind is not :overload)
+  claim result.total_wait == total_wait(trials, at, duration_ticks)
+  claim if every trial in trials {
+    if trial.sample.kind is :overload { trial.mark(at) is none }
+  } {
+    result.waits.size + result.unsettled
+      == trials.count(trial => trial.sample.kind is not :overload)
+  }
 
   var waits = List<Int>(), unsettled = 0, false_approvals = 0
   for trial in trials {
@@ -114,6 +190,14 @@ fn recommend(scores: [Score]) -> Int? {
     }
   }
 
+  claim if result is some(best) {
+    every earlier in scores[..best] {
+      if earlier.false_approvals == 0 and earlier.waits.size > 0 {
+        scores[best].total_wait < earlier.total_wait
+      }
+    }
+  }
+
   var best: Int? = none
   for at, contender in scores {
     if not contender.is_eligible() { continue }
@@ -124,10 +208,26 @@ fn recommend(scores: [Score]) -> Int? {
   best
 }
 
-spec fn is_never_wrong(study: Study, candidate: Candidate, recorded: Weighing) -> Bool {
-  every tick, shown in study.displays(candidate, recorded) {
-    not approves_wrongly(shown, recorded.true_loads[tick], study.tolerance)
+// The candidate showed the mark at some time, and never on a wrong weight.
+spec fn qualifies(study: Study, candidate: Candidate) -> Bool {
+  is_clean = every index in 0..study.weighings {
+    is_never_wrong(study, candidate, weighing.simulate(study.bench, index + 1))
   }
+
+  is_clean and any index in 0..study.weighings {
+    first_mark(study, candidate, weighing.simulate(study.bench, index + 1)) is not none
+  }
+}
+
+// Scores the candidate at this position, from a trial for each of the study's weighings.
+fn Study.score_candidate(self, trials: [Trial], at: Int) -> Score {
+  proved require 0 <= at < @candidates.size, trials.size == @weighings
+  proved require every index, trial in trials { sums_up(trial, self, at, index + 1) }
+  claim result == score(trials, at, @bench.duration.ticks)
+  claim result.total_wait == total_wait(trials, at, @bench.duration.ticks)
+  claim (result.false_approvals == 0 and result.waits.size > 0) == qualifies(self, @candidates[at])
+
+  score(trials, at, @bench.duration.ticks)
 }
 
 pub fn Study.compare(self) -> Comparison uses nothing {
@@ -146,8 +246,42 @@ pub fn Study.compare(self) -> Comparison uses nothing {
     }
   }
 
+  // A candidate's score adds up its waits, each of which ends at the first mark on its display.
+  claim every index, trial in result.trials {
+    every at in 0..@candidates.size { sums_up(trial, self, at, index + 1) }
+  }
+
+  claim result.scores.size == @candidates.size
+  claim every at, each_score in result.scores {
+    each_score.total_wait == total_wait(result.trials, at, @bench.duration.ticks)
+  }
+
+  claim every at, each_score in result.scores {
+    each_score == score(result.trials, at, @bench.duration.ticks)
+  }
+
+  // All are timed on the same number of weighings, so the least total wait is the least mean wait.
+  claim every each_score in result.scores {
+    each_score.waits.size + each_score.unsettled
+      == result.trials.count(trial => trial.sample.kind is not :overload)
+  }
+
+  // If any candidate qualifies, the quickest of them is recommended, and the first in a tie.
+  claim if result.recommended is some(best) { qualifies(self, @candidates[best]) }
+  claim every at, rival in @candidates {
+    if qualifies(self, rival) {
+      result.recommended is some(best)
+        and (result.scores[best].total_wait, best) <= (result.scores[at].total_wait, at)
+    }
+  }
+
   trials = parallel.filled_by(@weighings, index => @run_trial(index + 1))
-  scores = List.filled_by(@candidates.size, at => score(trials, at, @bench.duration.ticks))
+  scores = List.filled_by(@candidates.size, at => @score_candidate(trials, at))
+  prove every at, each_score in scores {
+    (each_score.false_approvals == 0 and each_score.waits.size > 0)
+      == qualifies(self, @candidates[at])
+  }
+
   recommended = recommend(scores)
   Comparison { trials, scores, recommended }
 }

@@ -43,6 +43,13 @@ test "a tie goes to the earlier candidate" {
   expect study_in(still_room(), [careful(), brisk(), brisk()]).compare().recommended == 1
 }
 
+test "of the candidates that qualify, the quickest wins wherever it's listed" {
+  var candidates: List<Candidate> = [careful(), endless(), reckless()]
+  at = each(0..=3)
+  candidates.insert(at, brisk())
+  expect study_in(still_room(), candidates).compare().recommended == at
+}
+
 test "giving up on weighings doesn't make a candidate look quick" {
   quitter = Trial {
     sample: Sample { kind: :solid, nanograms: 1 },
