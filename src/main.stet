@@ -7,6 +7,8 @@ import ./trace
 
 // Returns `exit_code`, unless the text couldn't be written.
 fn finish(text: Str, exit_code: u8) -> u8 {
+  claim result == 3 or (result == exit_code and io.printed() == text.bytes)
+
   io.with_stdout(print => print(text)) catch e {
     return io.report(3, "settle: the output is incomplete: {e}")
   }
@@ -15,6 +17,19 @@ fn finish(text: Str, exit_code: u8) -> u8 {
 }
 
 fn main() -> u8 {
+  // What's printed is the report on the study that the options describe, or the trace of it.
+  claim before finish(text, exit_code) {
+    any cli.read<Options>(_, _, _, _, _) returned asked {
+      if asked.trace is some(number) {
+        text == trace.trace_text(asked.study(), number) and exit_code == 0
+      } else {
+        compared = asked.study().compare()
+        text == report.comparison_text(asked.study(), compared)
+          and exit_code == if compared.recommended is none { 1 } else { 0 }
+      }
+    }
+  }
+
   chosen = cli.read<Options>("settle") catch e { return cli.report(e) }
   study = chosen.study()
   if chosen.trace is some(number) { return finish(trace.trace_text(study, number), 0) }

@@ -47,6 +47,16 @@ test "the exit code is 1 if no candidate can be recommended" with scenarios {
   })
 }
 
+test "a false approval is listed however long it lasts" with scenarios {
+  room = "--vibration 0 --draft 0g --noise 0g"
+  with_tool(() => {
+    result = run_command("{room} -n 1 --step 1g --tolerance 0.1g -f mean:50ms:1 -t band:1s:0")
+    expect result.exit_code == 1
+    expect result.stdout.lines()[6].words().list().join(" ")
+      == "mean:0.05s:1 band:1s:0 1 solid 1.40 12.00 16 16.240286381 -240.286381"
+  })
+}
+
 test "every option reaches the study" with scenarios {
   balance = "--capacity 3kg --step 10mg --servo 4.5 --damping 1"
   room = "--vibration 5 --draft 1mg --noise 2mg --evaporation 3mg"

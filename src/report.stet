@@ -2,11 +2,15 @@
 import decimal
 import unicode { Align }
 import ./display { Candidate, grams }
-import ./study { Comparison, Score, Study }
+import ./judge { FalseApproval }
+import ./study { Comparison, Score, Study, Trial }
 import ./units { exact_grams, seconds }
 import ./weighing { Bench }
 
 pub fn comparison_text(study: Study, comparison: Comparison) -> Text {
+  claim result.contains(false_approvals(study, comparison))
+  claim result.ends_with(recommendation(study, comparison))
+
   sections = [
     settings(study),
     false_approvals(study, comparison),
@@ -27,26 +31,75 @@ fn settings(study: Study) -> Text {
     """
 }
 
-fn false_approvals(study: Study, comparison: Comparison) -> Text {
-  var rows = List<List<Text>>()
-  for at, candidate in study.candidates {
-    for index, trial in comparison.trials {
-      for approval in trial.verdicts[at].false_approvals {
-        rows.push([
-          "{candidate.filter}",
-          "{candidate.stability}",
-          "{index + 1}",
-          trial.sample.kind.name,
-          seconds(approval.first_tick + 1),
-          seconds(approval.last_tick + 1),
-          grams(approval.worst.shown, study.step),
-          exact_grams(approval.worst.true_load),
-          error_milligrams(approval.worst.error()),
-        ])
+// A false approval, with the positions of its candidate and its trial.
+data Occasion { at: Int, index: Int, approval: FalseApproval }
+
+// Returns the false approvals to list, by candidate and then by weighing.
+fn occasions(study: Study, trials: [Trial]) -> List<Occasion> {
+  // None is left out, none is made up, and there are as many as the trials have.
+  claim every at in 0..study.candidates.size {
+    every index, trial in trials {
+      every approval in trial.verdicts[at].false_approvals {
+        result.has(Occasion { at, index, approval })
       }
     }
   }
 
+  claim every found in result {
+    0 <= found.at < study.candidates.size
+      and 0 <= found.index < trials.size
+      and trials[found.index].verdicts[found.at].false_approvals.has(found.approval)
+  }
+
+  claim result.size == range_list(0, study.candidates.size)
+    .sum(at => trials.sum(trial => approval_count(trial, at)))
+
+  var found = List<Occasion>()
+  for at in 0..study.candidates.size {
+    for index, trial in trials {
+      for approval in trial.verdicts[at].false_approvals {
+        found.push(Occasion { at, index, approval })
+      }
+    }
+  }
+
+  found
+}
+
+spec fn approval_count(trial: Trial, at: Int) -> Int {
+  if trial.verdicts.get(at) is some(verdict) { verdict.false_approvals.size } else { 0 }
+}
+
+fn approval_row(study: Study, trials: [Trial], occasion: Occasion) -> List<Text> {
+  Occasion { at, index, approval } = occasion
+  [
+    "{study.candidates[at].filter}",
+    "{study.candidates[at].stability}",
+    "{index + 1}",
+    trials[index].sample.kind.name,
+    seconds(approval.first_tick + 1),
+    seconds(approval.last_tick + 1),
+    grams(approval.worst.shown, study.step),
+    exact_grams(approval.worst.true_load),
+    error_milligrams(approval.worst.error()),
+  ]
+}
+
+fn false_approvals(study: Study, comparison: Comparison) -> Text {
+  // The section ends with a table that has a heading, and then a row for each occasion.
+  spec listed = occasions(study, comparison.trials)
+  claim if listed.is_empty() {
+    result == "False approvals: none\n"
+  } else {
+    any unicode.format_table(cells, _) returned table {
+      result.ends_with(table) and cells.size == 1 + listed.size and every row, occasion in listed {
+        cells[1 + row] == approval_row(study, comparison.trials, occasion)
+      }
+    }
+  }
+
+  rows = occasions(study, comparison.trials)
+    .map(occasion => approval_row(study, comparison.trials, occasion))
   if rows.is_empty() { return "False approvals: none\n" }
   heading: List<Text> = [
     "filter", "test", "weighing", "sample", "from s", "to s", "shown g", "true g", "error mg",
@@ -102,6 +155,13 @@ fn percentile_wait(study: Study, score: Score, percent: Int) -> Text {
 }
 
 fn recommendation(study: Study, comparison: Comparison) -> Text {
+  claim if comparison.recommended is some(at) {
+    chosen = study.candidates[at]
+    result.starts_with("Recommended: --filter {chosen.filter} --test {chosen.stability}\n")
+  } else {
+    result.starts_with("Recommended: none.")
+  }
+
   best = comparison.recommended
     else return "Recommended: none. Every candidate approved a wrong reading or never showed the mark.\n"
 

@@ -33,6 +33,18 @@ awk '
     for (candidate in counted) if (counted[candidate] != listed[candidate] + 0) exit 1
   }' out
 
+# A false approval that lasts for the longest duration is one row.
+expect_exit 1 -n 1 --duration 3600s --step 1g --tolerance 0.1g -f mean:50ms:1 -t band:1s:0
+grep -q ' 1  solid  *1.40  *3600.00 ' out
+
+# A report that couldn't be written doesn't pass for a recommendation.
+if [ -w /dev/full ]; then
+  code=0
+  "$PROGRAM" -n 3 > /dev/full 2> err || code=$?
+  [ "$code" = 3 ]
+  grep -q '^settle: the output is incomplete' err
+fi
+
 expect_exit 1 -n 10 --duration 3600s -f mean:3600s:16 -t trend:60s:0
 expect_exit 1 -n 10 --capacity 1000kg --step 0.001ug --vibration 1000000 --servo 20 --damping 2 \
   --draft 1000kg --noise 1000kg --evaporation 1000kg -t trend:5s:9223372036854775807
