@@ -1,6 +1,7 @@
 // These tests run the real main on a simulated machine.
 import decimal
 import server/scenarios { CommandResult, run_command }
+import ./audit
 
 fn with_tool(scene: fn()) { scenarios.run(main, autostart: false, scene) }
 
@@ -113,5 +114,82 @@ test "every weight in a trace is a multiple of an odd step" with scenarios {
       weight = line.words().list().last() else panic("an empty row")
       expect decimal.read(weight, 4) is some(tenths) and tenths % 7 == 0
     }
+  })
+}
+
+data Setup { options: Str, step: Int, tolerance: Int, capacity: Int }
+
+// Between them, these have brief and long false approvals, and weighings that never get the mark.
+const setups: List<Setup> = [
+  Setup { options: "", step: 100_000, tolerance: 200_000, capacity: 220_000_000_000 },
+  Setup {
+    options: "--step 7mg --tolerance 5mg --capacity 50g --evaporation 4mg --noise 9mg",
+    step: 7_000_000,
+    tolerance: 5_000_000,
+    capacity: 50_000_000_000,
+  },
+  Setup {
+    options: "--step 1g --tolerance 0.2g --capacity 3kg --servo 3",
+    step: 1_000_000_000,
+    tolerance: 200_000_000,
+    capacity: 3_000_000_000_000,
+  },
+]
+
+const audited_filters: List<Text> = ["mean:0.5s:2", "adaptive:1s:50"]
+const audited_tests: List<Text> = ["trend:0.1s:99", "band:1s:1"]
+
+// Traces ten weighings, and checks each reading against the rules for a display.
+fn checked_traces(options: Str, setup: Setup) -> List<audit.Trace> {
+  List.filled_by(10, index => {
+    trace = audit.read_trace(run_command("{options} --trace {index + 1}").stdout)
+    for reading in trace.readings {
+      is_overloaded = audit.nanograms(reading.true_grams) > setup.capacity
+      expect (reading.shown_grams is none) == is_overloaded
+      if reading.shown_grams is some(weight) { expect audit.nanograms(weight) % setup.step == 0 }
+      expect (reading.mark == "!") == reading.is_wrong(setup.tolerance)
+    }
+
+    trace
+  })
+}
+
+test "the report agrees with an audit of each candidate's traces" with scenarios {
+  set_time_limit(120s)
+  setup = each(setups)
+  options = "{setup.options} --duration 6s --seed {each(1, 2)}"
+  with_tool(() => {
+    choices = audited_filters.map(name => "-f {name}") + audited_tests.map(name => "-t {name}")
+    result = run_command("{options} -n 10 {choices.join(" ")}")
+    rows = result.stdout.lines().map(line => line.words().list())
+    summaries = rows.filter(row => row.size == 8 and row[0].contains(":") and row[1].contains(":"))
+    expect summaries.size == 4
+
+    var approvals = List<Text>(), qualified = List<(Int, Text)>()
+    for at, summary in summaries {
+      filter = audited_filters[at / 2]
+      stability = audited_tests[at % 2]
+      traces = checked_traces("{options} -f {filter} -t {stability}", setup)
+      wrong = traces.flat_map(trace => trace.false_approvals(setup.tolerance))
+      approvals.append(wrong.map(row => "{filter} {stability} {row}"))
+
+      waits = audit.waits(traces)
+      total = waits.sum(wait => wait.length)
+      mean = decimal.text(total.mul_div(1, waits.size, :half_even) else never, 2)
+      prefix = if waits.all(wait => wait.has_mark) { "" } else { ">" }
+      expect summary.join(" ")
+        == "{filter} {stability} {prefix}{mean} {audit.wait_cells(waits).join(" ")} {wrong.size}"
+      if wrong.is_empty() and waits.any(wait => wait.has_mark) {
+        qualified.push((total, "Recommended: --filter {filter} --test {stability}\n"))
+      }
+    }
+
+    listed = rows.filter(row => row.size == 9 and row[0].contains(":") and row[1].contains(":"))
+    expect listed.map(row => row.join(" ")) == approvals
+    expect not approvals.is_empty()
+
+    best = qualified.min_by(((total, _)) => total)
+    expect result.stdout.contains(best?.1 else "Recommended: none.")
+    expect result.exit_code == if best is none { 1 } else { 0 }
   })
 }

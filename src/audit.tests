@@ -1,0 +1,75 @@
+// Works a report out again from the weights and marks that --trace prints, by the rules in
+// README.md. It reads only the command's output, and shares no code with the judge or the scores.
+import decimal
+
+// One row of a trace that has a single candidate. The weight is none in an overload.
+pub data Reading { time: Text, true_grams: Text, shown_grams: Text?, mark: Text }
+
+pub data Trace { number: Int, kind: Text, readings: List<Reading> }
+
+pub fn read_trace(text: Str) -> Trace {
+  lines = text.lines()
+  ["Weighing", number, kind, ..] = lines[0].words().list() else panic("not a trace")
+  Trace {
+    number: number.to_int() else panic("not a weighing's number"),
+    kind: kind.trim_prefix("(").trim_suffix(")."),
+    readings: lines[4..].map(line => read_row(line)),
+  }
+}
+
+fn read_row(line: Str) -> Reading {
+  match line.words().list() {
+    [time, true_grams, _, "overload"] => Reading { time, true_grams, shown_grams: none, mark: "" }
+    [time, true_grams, _, shown] => Reading { time, true_grams, shown_grams: shown, mark: "" }
+    [time, true_grams, _, mark, shown] => Reading { time, true_grams, shown_grams: shown, mark }
+    else => panic("not a row of a trace")
+  }
+}
+
+pub fn nanograms(grams: Str) -> Int { decimal.read(grams, 9) else panic("not a mass") }
+
+fn Reading.error(self) -> Int {
+  nanograms(@shown_grams else panic("an overload has the mark")) - nanograms(@true_grams)
+}
+
+pub fn Reading.is_wrong(self, tolerance: Int) -> Bool { @mark != "" and @error().abs() > tolerance }
+
+// Returns the rows that the report should have for this weighing, without the candidate's name.
+pub fn Trace.false_approvals(self, tolerance: Int) -> List<Text> {
+  var rows = List<Text>()
+  for run in @readings.chunks_by(reading => reading.is_wrong(tolerance)) {
+    if not run[0].is_wrong(tolerance) { continue }
+    worst = run.min_by(reading => -reading.error().abs()) else never
+    times = "{run[0].time} {run[run.size - 1].time}"
+    error = "{if worst.error() > 0 { "+" } else { "-" }}{decimal.text(worst.error().abs(), 6)}"
+    rows.push("{@number} {@kind} {times} {worst.shown_grams else ""} {worst.true_grams} {error}")
+  }
+
+  rows
+}
+
+// In hundredths of a second. A wait is as long as the trace if there was no mark.
+pub data Wait { length: Int, has_mark: Bool }
+
+// Returns the waits, shortest first.
+pub fn waits(traces: [Trace]) -> List<Wait> {
+  unsorted = traces.filter(trace => trace.kind != "overload").map(trace => {
+    end = trace.readings.find_where(reading => reading.mark != "")
+    time = trace.readings[end else (trace.readings.size - 1)].time
+    Wait { length: decimal.read(time, 2) else panic("not a time"), has_mark: end is not none }
+  })
+
+  unsorted.sorted_by(wait => (wait.length, not wait.has_mark))
+}
+
+// Returns the summary's cells for the median, 95%, the longest wait and the count with no mark.
+pub fn wait_cells(sorted: [Wait]) -> List<Text> {
+  percentiles = [50, 95, 100].map(percent => {
+    var count = 1
+    while 100 * count < percent * sorted.size { count += 1 }
+    wait = sorted[count - 1]
+    "{if wait.has_mark { "" } else { ">" }}{decimal.text(wait.length, 2)}"
+  })
+
+  percentiles + ["{sorted.count(wait => not wait.has_mark)}"]
+}
