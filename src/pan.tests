@@ -25,6 +25,48 @@ test "a faster servo settles sooner" {
   expect fast.run(Forces { load }, 1.0).is_near(load, 0.0001 * gram)
 }
 
+// Returns how much of a push at this frequency shows in the coil's force, once the pan has settled.
+fn response(design: Design, load: F64, hz: F64) -> F64 {
+  steps = (10.0 / step_seconds).round().to_int_clamped()
+  var pan = Pan(design), power = 0.0
+  for step in 0..4 * steps {
+    push = (tau * hz * F64(step) * step_seconds).sin()
+    coil = pan.step(Forces { load, draft: 1.0e6 * push })
+    if step >= 3 * steps { power += ((coil - load) / 1.0e6).powi(2) }
+  }
+
+  (2.0 * power / F64(steps)).sqrt()
+}
+
+test "the loop resonates as its frequency and damping say it should" {
+  hz = each(2.0, 6.0)
+  damping = each(0.3, 0.8, 2.0)
+  share = each(0.1, 0.5, 0.9)  // of the capacity
+
+  // The coil's force is C / (C + P) of the push. With s in units of the servo's frequency, the
+  // controller C is (s + 1)(s² + 2·damping·s + 1) - s³, and the pan P is s times its mass, friction
+  // and spring, in units of the capacity. These are their real and imaginary parts at s = i.
+  controller = (-2.0 * damping, 1.0 + 2.0 * damping)
+  spring = 2.0 / hz
+  pan = (-0.5 * 2.0 * 0.05 * spring, 0.5 * spring * spring - (0.5 + share))
+  expected = controller.0.hypot(controller.1) / (controller.0 + pan.0).hypot(controller.1 + pan.1)
+  expect (response(design_with(hz, damping), share * 200.0 * gram, hz) / expected).is_near(
+    1.0,
+    0.01,
+  )
+}
+
+test "more damping means less overshoot" {
+  // A gram is too light to drive the pan onto its stop, which would cut the swing short.
+  peaks = [0.3, 0.8, 2.0].map(damping => {
+    var pan = Pan(design_with(6.0, damping)), peak = 0.0
+    for _ in 0..2000 { peak = max(peak, pan.step(Forces { load: gram })) }
+    peak / gram
+  })
+
+  expect peaks[0] > peaks[1] + 0.02 and peaks[1] > peaks[2] + 0.02
+}
+
 test "a draft reads as weight" {
   var pan = Pan(design_with(6.0, 0.8))
   expect pan.run(Forces { load: gram, draft: -500.0 }, 5.0).is_near(gram - 500.0, 1.0)
@@ -40,4 +82,10 @@ test "a load that the coil can't lift leaves the pan on its stop" {
   var pan = Pan(design_with(6.0, 0.8))
   expect pan.run(Forces { load: 300.0 * gram }, 5.0) == 240.0 * gram
   expect pan.sag == travel
+}
+
+test "the pan comes back promptly from a long stay on its stop" {
+  var pan = Pan(design_with(6.0, 0.8))
+  _ = pan.run(Forces { load: 300.0 * gram }, 60.0)
+  expect pan.run(Forces { load: 100.0 * gram }, 2.0).is_near(100.0 * gram, 0.0001 * gram)
 }

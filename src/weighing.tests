@@ -36,6 +36,42 @@ test "the bench shakes with the strength that was asked for" {
   expect (total / 20_000.0).sqrt().is_near(100.0e-6, 2.0e-6)
 }
 
+fn many_disturbances(room: Room) -> List<Disturbances> {
+  var rng = random.new(1)
+  List.filled_by(2000, _ => draw_disturbances(room, edit rng))
+}
+
+test "the bench's three tones cover 2 to 30 Hz" {
+  hz = many_disturbances(lively_room())
+    .flat_map(drawn => drawn.tones.map(tone => tone.radians_per_second / tau))
+    .sorted_by(frequency => frequency)
+  expect 2.0 <= hz[0] < 2.1 and 29.9 < hz[hz.size - 1] <= 30.0
+  expect every at in 1..hz.size { hz[at] - hz[at - 1] < 0.2 }
+}
+
+test "a sample is let go over 0.1 to 0.4 s" {
+  all = many_disturbances(still_room())
+  expect all.all(drawn => drawn.forces(1.0, 0.0).load == 0.0)
+  expect all.all(drawn => 0.0 < drawn.forces(1.0, 0.099).load < 1.0)
+  expect all.any(drawn => drawn.forces(1.0, 0.11).load == 1.0)
+  expect all.any(drawn => drawn.forces(1.0, 0.39).load < 1.0)
+  expect all.all(drawn => drawn.forces(1.0, 0.4).load == 1.0)
+}
+
+test "the door's gust dies away, and leaves the usual draft" {
+  room = Room { ..still_room(), draft: mass("1mg") }
+  ticks = each(0, 14, 28, 200)
+  var rng = random.new(2), power = 0.0
+  for first in many_disturbances(room) {
+    var air = copy first
+    for _ in 0..ticks { air.stir_air(room, edit rng) }
+    power += (air.forces(0.0, 1.0).draft / 1.0e6).powi(2)
+  }
+
+  gust = 20.0 * (-F64(ticks) / 14.0).exp()
+  expect ((power / 2000.0).sqrt() / gust.hypot(1.0)).is_near(1.0, 0.05)
+}
+
 test "vibration reaches the signal in proportion" {
   gentle = late_error(simulate(bench_in(Room { ..still_room(), vibration: 10.0 }), 1))
   rough = late_error(simulate(bench_in(Room { ..still_room(), vibration: 100.0 }), 1))
