@@ -71,12 +71,51 @@ test "every option reaches the study" with scenarios {
   })
 }
 
+test "each option of the balance and the room changes the coil's signal" with scenarios {
+  option = each(
+    "--capacity 200g",
+    "--servo 5",
+    "--damping 1",
+    "--vibration 50",
+    "--draft 1mg",
+    "--noise 1mg",
+    "--evaporation 1mg",
+    "--seed 2",
+  )
+  with_tool(() => {
+    signals = ["", option].map(options => {
+      lines =
+        run_command("{options} --trace 3 --duration 1s -f mean:1s:1 -t band:1s:1").stdout.lines()
+      lines[4..].map(line => "{line.words().list()[2]}")
+    })
+
+    expect signals[0].size == 20 and signals[1].size == 20
+    expect signals[0] != signals[1]
+  })
+}
+
+test "the built-in filters or tests stand in for whichever weren't given" with scenarios {
+  (options, count) = each(("", 16), ("-f mean:1s:1", 4), ("-t band:3s:1", 4))
+  with_tool(() => {
+    lines = run_command("{options} -n 1 --duration 50ms").stdout.lines()
+    rows = lines.filter(line => line.contains(">0.05"))
+    expect rows.size == count and Set.of(rows.map(row => "{row}")).size == count
+    if options.cut(' ').1 is some(name) { expect rows.all(row => row.contains(name)) }
+  })
+}
+
 test "options that are out of range are refused" with scenarios {
   with_tool(() => {
     expect run_command("--step 0g") == refusal("--step: must be more than zero")
     expect run_command("--step 200g") == refusal("--capacity must be at least two steps")
     expect run_command("--servo 50") == refusal("--servo: must be from 1 to 20")
     expect run_command("--damping 0") == refusal("--damping: must be from 0.3 to 2")
+    expect run_command("--servo {each("0.99", "20.01")}")
+      == refusal("--servo: must be from 1 to 20")
+    expect run_command("--damping {each("0.29", "2.01")}")
+      == refusal("--damping: must be from 0.3 to 2")
+    expect run_command("--vibration {each("-1", "1000001")}")
+      == refusal("--vibration: must be from 0 to 1000000")
     expect run_command("-n 0") == refusal("--weighings: must be at least 1")
     expect run_command("-t band:1s") == refusal(
       "--test must be band:TIME:DIGITS or trend:TIME:DIGITS, with a time in steps of 50ms"

@@ -64,13 +64,36 @@ const default_tests: List<Test> = [
   :trend(span("2s"), 1),
 ]
 
-fn Options.candidates(self) -> List<Candidate> {
-  filters = if @filters.is_empty() { default_filters } else { @filters }
-  tests = if @tests.is_empty() { default_tests } else { @tests }
+fn pairs(filters: [Filter], tests: [Test]) -> List<Candidate> {
+  claim every filter in filters {
+    every stability in tests { result.has(Candidate { filter, stability }) }
+  }
+
+  claim every candidate in result {
+    filters.has(candidate.filter) and tests.has(candidate.stability)
+  }
+
   filters.flat_map(filter => tests.map(stability => Candidate { filter, stability }))
 }
 
+fn Options.candidates(self) -> List<Candidate> {
+  filters = if @filters.is_empty() { default_filters } else { @filters }
+  tests = if @tests.is_empty() { default_tests } else { @tests }
+  pairs(filters, tests)
+}
+
 pub fn Options.study(self) -> Study {
+  // Each filter that was asked for is tried with each test that was, and no other is.
+  claim if not @filters.is_empty() and not @tests.is_empty() {
+    result.candidates == pairs(@filters, @tests)
+  }
+
+  // The rules are kept for the step, the capacity and the tolerance that were asked for.
+  claim result.step == @step and result.bench.design.capacity == @capacity
+  claim result.tolerance.nanograms == (@tolerance?.nanograms else (2 * @step.nanograms))
+  claim result.weighings == @weighings and result.bench.seed == @seed
+  claim result.bench.duration == @duration
+
   design = Design { capacity: @capacity, servo_hz: @servo, servo_damping: @damping }
   room = Room { vibration: @vibration, draft: @draft, noise: @noise, evaporation: @evaporation }
   Study {
