@@ -48,6 +48,39 @@ test "the running means match a sum of the window" (numbers: List<i16>, window: 
   expect Filter.adaptive(Span { ticks: window }, 100_000).apply(signal, 1.0) == expected
 }
 
+test "each pass runs the filter again on the last one's output" {
+  name = each("mean", "lowpass")
+  signal = [0.0, 90.0, 100.0, -20.0, 70.0, 70.0, 70.0, 70.0]
+  var expected: List<F64> = signal
+  for passes in 1..=16 {
+    expected = filtered("{name}:150ms:1", expected)
+    expect filtered("{name}:150ms:{passes}", signal) == expected
+  }
+}
+
+test "a lowpass closes in on a step exponentially, whatever its time constant" (constant: Span) {
+  for tick, level in Filter.lowpass(constant, 1).apply([1.0; 30], 1.0) {
+    expect level.is_near(1.0 - (-F64(tick + 1) / F64(constant.ticks)).exp(), 1.0e-12)
+  }
+}
+
+test "an adaptive mean matches a list of the readings since it restarted" (
+  numbers: List<i8>,
+  window: Window,
+  jump: u8,
+) {
+  var kept = List.filled(window, 0.0), expected = List<F64>()
+  for input in numbers.map(number => F64(number)) {
+    if (input - kept.sum() / F64(kept.size)).abs() > F64(jump) * 0.5 { kept.clear() }
+    kept.push(input)
+    if kept.size > window { kept.remove(0) }
+    expected.push(kept.sum() / F64(kept.size))
+  }
+
+  filter = Filter.adaptive(Span { ticks: window }, jump)
+  expect filter.apply(numbers.map(number => F64(number)), 0.5) == expected
+}
+
 test "no filter looks ahead" (filter: Filter, past: List<i16>, future: List<i16>) {
   expect filter.apply(floats(past + future), 1.0)[..past.size] == filter.apply(floats(past), 1.0)
 }
