@@ -56,6 +56,18 @@ test "the loop resonates as its frequency and damping say it should" {
   )
 }
 
+test "the pan's sag shrinks with the cube of the servo's frequency, over its whole range" {
+  // Once the integrator carries a load, the sag has added up to g·load / (capacity·w³).
+  hz = each(1.0, 6.0, 13.0, 20.0)
+  var pan = Pan(design_with(hz, 0.8)), area = 0.0
+  for _ in 0..100_000 {
+    _ = pan.step(Forces { load: 0.2 * gram })
+    area += pan.sag * step_seconds
+  }
+
+  expect (area * (tau * hz).powi(3)).is_near(9.80665 / 1000.0, 1.0e-8)
+}
+
 test "more damping means less overshoot" {
   // A gram is too light to drive the pan onto its stop, which would cut the swing short.
   peaks = [0.3, 0.8, 2.0].map(damping => {

@@ -72,6 +72,13 @@ test "the door's gust dies away, and leaves the usual draft" {
   expect ((power / 2000.0).sqrt() / gust.hypot(1.0)).is_near(1.0, 0.05)
 }
 
+test "a current of air lasts about 2 s" {
+  var rng = random.new(1)
+  var air = Disturbances { ..draw_disturbances(still_room(), edit rng), breeze: 1.0 }
+  for _ in 0..40 { air.stir_air(still_room(), edit rng) }
+  expect air.breeze.is_near(0.368, 0.001)
+}
+
 test "vibration reaches the signal in proportion" {
   gentle = late_error(simulate(bench_in(Room { ..still_room(), vibration: 10.0 }), 1))
   rough = late_error(simulate(bench_in(Room { ..still_room(), vibration: 100.0 }), 1))
@@ -84,6 +91,28 @@ test "a seed repeats its weighings, and another seed or number gives another" {
   expect simulate(bench_in(lively_room(), 7), 3) == first
   expect simulate(bench_in(lively_room(), 8), 3).sample != first.sample
   expect simulate(bench_in(lively_room(), 7), 13).sample != first.sample
+}
+
+test "no weighing repeats another, as the confidence bound supposes" {
+  bench = Bench { ..bench_in(lively_room()), duration: Span { ticks: 1 } }
+  numbers = List.filled_by(3000, index => index + 1) + [65_537, 1_000_001, (1 << 32) + 1]
+  expect Set.of(numbers.map(number => simulate(bench, number).signal[0].bits())).size
+    == numbers.size
+}
+
+test "weighings that end in 3, 6 or 9 evaporate" {
+  first = each(1, 91, 1_000_001)
+  kinds = List.filled_by(10, index => kind_of(first + index).name.first_bytes(1))
+  expect kinds.join("") == "ssessesseo"
+}
+
+test "a balance of any size weighs its loads, and feels vibration in proportion" {
+  capacity = each("2g", "3kg", "1000kg")
+  room = Room { ..still_room(), vibration: 100.0 }
+  scaled = simulate(Bench { ..bench_with_capacity(capacity), room }, 2)
+  usual = simulate(bench_in(room), 2)
+  scale = F64(mass(capacity).nanograms) / 200.0e9
+  expect (late_error(scaled) / late_error(usual) / scale).is_near(1.0, 0.001)
 }
 
 test "only overloads close the switch, and only evaporating samples lose mass" {
