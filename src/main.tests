@@ -138,6 +138,24 @@ test "a trace shows the same false approval as the report" with scenarios {
   })
 }
 
+test "a false approval late in a long study can be traced by its number" with scenarios {
+  options = "--duration 0.1s -f mean:50ms:1 -t band:50ms:99999999"
+  with_tool(() => {
+    rows = run_command("{options} -n 1203").stdout.lines().map(line => line.words().list())
+    listed = rows.filter(row => row.size == 9 and row[0] == "mean:0.05s:1")
+    expect listed.size == 1203 - 120  // all but the overloads
+    trace = audit.read_trace(run_command("{options} --trace 1203").stdout)
+    expect trace.false_approvals(200_000) == [listed[listed.size - 1][2..].join(" ")]
+  })
+}
+
+test "in a still room, a trace's coil column ends at the true load" with scenarios {
+  with_tool(() => {
+    lines = run_command("--vibration 0 --draft 0g --noise 0g --trace 1").stdout.lines()
+    expect lines[243].words().list()[..3] == ["12.00", "16.240286381", "16.240286381"]
+  })
+}
+
 test "a trace of an overload shows no weight and no mark" with scenarios {
   with_tool(() => {
     result = run_command("--trace 10 -f mean:50ms:1 -t band:50ms:99999999")

@@ -23,6 +23,22 @@ test "a wait that may be longer than it was watched for says so" {
     == ["1.00", "1.50", ">6.00", ">6.00"]
 }
 
+test "the summary gives the median, the 95th percentile and the longest wait" {
+  waits = List.filled_by(200, index => index + 1)
+  score = Score { waits, unsettled: 0, total_wait: waits.sum(), false_approvals: 1234 }
+  text = waiting_times(study_of(1), Comparison { trials: [], scores: [score], recommended: none })
+  expect text.lines()[2].words().list()[3..] == ["5.00", "9.50", "10.00", "0", "1234"]
+}
+
+test "the recommendation counts the weighings that never got the mark" {
+  score = Score { waits: [10, 20, 30], unsettled: 1, total_wait: 180, false_approvals: 0 }
+  text = recommendation(study_of(1), Comparison { trials: [], scores: [score], recommended: 0 })
+  expect text.lines()[1..] == [
+    "It marked 3 of 4 weighings, with a mean wait of >2.25 s and no false approval.",
+    "It could still be wrong in up to 52.71% of weighings (95% confidence). More --weighings narrow that.",
+  ]
+}
+
 test "a clean record means less when there were more candidates" {
   score = Score { waits: List.filled(300, 1), unsettled: 0, total_wait: 300, false_approvals: 0 }
   expect unseen_percent(study_of(1), score).is_near(1.0, 0.01)  // the rule of three

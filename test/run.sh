@@ -17,6 +17,13 @@ expect_exit() {
 expect_exit 0 --help
 grep -q '^usage: settle' out
 
+# With no options, it tries the built-in candidates on 100 weighings.
+expect_exit 0
+mv out defaults
+expect_exit 0 -n 100 -f mean:0.5s:2 -f mean:0.5s:3 -f lowpass:0.1s:4 -f adaptive:1.5s:50 \
+  -t band:0.5s:1 -t band:1s:1 -t band:2s:1 -t trend:2s:1
+cmp defaults out
+
 # The weighings run on all cores, and a seed still gives the same report.
 expect_exit 0 -n 2000
 mv out first
