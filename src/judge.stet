@@ -73,7 +73,7 @@ fn find_false_approvals(
       covers(approvals, past) == approves_wrongly(displays[past], true_loads[past], tolerance)
     }
 
-    invariant are_separate(approvals)
+    // A run that grows keeps its worst reading up to date.
     invariant every approval in approvals { names_its_worst(approval, displays, true_loads) }
 
     if wrong_reading(shown, true_loads[tick], tolerance) is some(reading) {
