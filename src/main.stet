@@ -7,7 +7,11 @@ import ./trace
 
 // Returns `exit_code`, unless the text couldn't be written.
 fn finish(text: Str, exit_code: u8) -> u8 {
-  claim result == 3 or (result == exit_code and io.printed() == text.bytes)
+  claim if io.with_stdout failed _ {
+    result == 3
+  } else {
+    result == exit_code and io.printed() == text.bytes
+  }
 
   io.with_stdout(print => print(text)) catch e {
     return io.report(3, "settle: the output is incomplete: {e}")

@@ -34,6 +34,8 @@ pub fn Study.record(self, number: Int) -> Weighing { weighing.simulate(@bench, n
 
 // This is where a weighing reaches a candidate, and only its sensors are passed on.
 pub fn Study.displays(self, candidate: Candidate, recorded: Weighing) -> List<Display> {
+  claim result.size == recorded.signal.size
+
   // The weight and the mark are this candidate's, in the study's own step.
   spec digits = display.read_digits(candidate.filter, @step, recorded.signal)
   claim every tick, shown in result {
