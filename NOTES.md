@@ -17,7 +17,7 @@
 ## Other rules
 - A weighing starts as the sample touches a tared, empty pan, with the mark off and the test's history empty. So a mark that lingers from before the sample arrived isn't modeled.
 - The sample is let go over 0.1 to 0.4 s. Its true load is its whole mass from the start, and its wait is counted from the start to the first mark, right or wrong.
-- Loads range up to the capacity, and light ones are commoner. An overload exceeds it by anything from a nanogram to half the capacity, and shows no weight at all.
+- Loads range up to the capacity, and light ones are commoner. An overload exceeds it by anything from a nanogram to half the capacity, evenly in orders of magnitude, and shows no weight at all.
 - Weighings whose numbers end in 3, 6 or 9 evaporate, each at its own steady rate until nothing is left. Those that end in 0 are overloads.
 - A weighing depends on the seed and its number, and not on how many weighings there are, so `--trace` takes any number.
 - A stability test can't pass until it has seen its whole window.

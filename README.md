@@ -32,7 +32,7 @@ After its settings, the third prints:
 
 A false approval is an unbroken run of readings that had the mark while they were further from the true load than `--tolerance`. "No mark" counts the weighings that ended without one. Each of those counts as the whole `--duration`, and `>` shows that the real wait is longer.
 
-The exit code is 0 if a candidate is recommended or a trace is printed, 1 if none can be recommended, 2 for a wrong option and 3 if the output couldn't be written. 100,000 weighings of the built-in candidates take about half a minute on four cores, and 130 MB.
+The exit code is 0 if a candidate is recommended or a trace is printed, 1 if none can be recommended, 2 for a wrong option and 3 if the output couldn't be written. 100,000 weighings of the built-in candidates take 30 to 45 s on four cores, and 135 MB.
 
 ## Candidates
 
@@ -53,12 +53,31 @@ The pan is a damped spring between two stops. A PID controller drives a coil of 
 ## What's proved and what's tested
 
 Proved, for every run that finishes:
-- Each displayed weight is a whole multiple of the step. Rounding to the nearest one, and printing it, are only tested.
-- A pan whose true load is above the capacity never shows as stable. This rests on the model's ideal overload switch.
-- What a candidate shows depends on a weighing only through the coil's signal and that switch, and not on its true load. Unless the switch is closed, the mark is just the stability test's answer on the rounded readings so far.
-- Every candidate is judged on the same weighings.
-- A weighing's false approvals cover every reading that had the mark while it was wrong, and no other. Splitting them into runs, picking the worst reading and printing them are only tested.
-- The recommended candidate never marked a wrong weight, at any moment of any of the weighings.
-- Of the candidates whose scores have a mark and no false approval, one with the least total wait is recommended. Working out the waits is only tested.
 
-Only tested: the physics, the strengths of the disturbances, the filters, the trend test, each test's window, the options, the report and the trace, and that a seed repeats its report.
+**The display**
+- Each displayed weight is a whole multiple of the step. It's the filter's output to within half a step, give or take a thousandth of one for float error, for readings of up to 10¹² steps. Which way a halfway reading goes, and printing a weight, are only tested.
+- A pan whose true load is above the capacity never shows as stable. This rests on the model's ideal overload switch.
+- What a candidate shows depends on a weighing only through the coil's signal and that switch, and not on its true load. Unless the switch is closed, the mark is just the stability test's answer on the rounded readings so far, and the weight is the last of those readings.
+- A stability test looks at just its window, and doesn't pass until it has seen all of it. A band test then passes exactly when no two of those readings are further apart than its limit. A trend test's line is only tested.
+
+**The comparison**
+- It uses the step, capacity, tolerance, seed, duration and number of weighings that the options hold. If both `-f` and `-t` are given, it tries each of those filters with each of those tests, and no other candidate. Reading the options, and the built-in candidates, are only tested.
+- Every candidate is judged on the same weighings, each of which depends only on its number and the settings of the balance, the room, the duration and the seed.
+- A weighing's false approvals cover every reading that had the mark while it was wrong, and no other. Each is one whole unbroken run, and names its worst reading.
+- A wait ends at the first mark on that candidate's display. A weighing with no mark counts as its whole duration, and overloads are left out.
+- The recommended candidate never marked a wrong weight, at any moment of any of the weighings.
+- If any candidate showed the mark and was never wrong, one of those is recommended: the one with the least mean wait, and the first in a tie.
+
+**The report**
+- Its table of false approvals has one row for each, and no other. The wording of a row's cells and the table's layout are only tested.
+- It ends with the recommendation, which names the candidate that was chosen. Spelling that name is only tested.
+- The report that's written is the one on the comparison that the options describe, and it's written whole unless the write fails. That the command gets as far as writing it, and its exit code, are only tested.
+
+Checked on every call, with a panic if it fails: that an overload is by a nanogram to half the capacity, and that a reading fits in 64 bits. The build also refuses code outside the study that simulates a weighing, so a filter or a stability test can't find out the true load that way.
+
+Only tested:
+- The physics, against the loop's transfer function at several frequencies, dampings and loads.
+- The spread of the samples, and the strength and timing of each disturbance.
+- The filters and the trend test, against plain versions.
+- The printed means, percentiles and counts, the confidence bound and the trace. One test works the report's tables and its recommendation out again from the traces of its weighings.
+- That a seed repeats its report, on all cores.
