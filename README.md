@@ -32,7 +32,7 @@ After its settings, the third prints:
 
 A false approval is an unbroken run of readings that had the mark while they were further from the true load than `--tolerance`. "No mark" counts the weighings that ended without one. Each of those counts as the whole `--duration`, and `>` shows that the real wait is longer.
 
-The exit code is 0 if a candidate is recommended or a trace is printed, 1 if none can be recommended, 2 for a wrong option and 3 if the output couldn't be written. 100,000 weighings of the built-in candidates take 30 to 45 s on four cores, and 135 MB.
+The exit code is 0 if a candidate is recommended or a trace is printed, 1 if none can be recommended, 2 for a wrong option and 3 if the output couldn't be written. 100,000 weighings of the built-in candidates take 30 to 45 s on four cores, and 135 MB. Both grow with `-n`, which has no cap, and the exit code is 102 if memory runs out.
 
 ## Candidates
 
@@ -73,7 +73,7 @@ Proved, for every run that finishes:
 - It ends with the recommendation, which names the candidate that was chosen. Spelling that name is only tested.
 - The report that's written is the one on the comparison that the options describe, and it's written whole unless the write fails. That the command gets as far as writing it, and its exit code, are only tested.
 
-Checked on every call, with a panic if it fails: that an overload is by a nanogram to half the capacity, and that a reading fits in 64 bits. The build also refuses code outside the study that simulates a weighing, so a filter or a stability test can't find out the true load that way.
+Checked on every call, with a panic if it fails: that an overload is by a nanogram to half the capacity, and that a reading fits in 64 bits. The build also refuses code outside the study and the trace that simulates a weighing, so a filter or a stability test can't find out the true load that way.
 
 Only tested:
 - The physics, against the loop's transfer function at several frequencies, dampings and loads.
