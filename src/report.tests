@@ -45,4 +45,17 @@ test "a clean record means less when there were more candidates" {
   expect unseen_percent(study_of(20), score).is_near(2.0, 0.03)
 }
 
+test "a long clean record doesn't promise that the candidate is never wrong" {
+  (count, percent) = each((63_000, "0.0048"), (20_700, "0.015"))
+  score = Score {
+    waits: List.filled(count, 1),
+    unsettled: 0,
+    total_wait: count,
+    false_approvals: 0,
+  }
+
+  text = recommendation(study_of(1), Comparison { trials: [], scores: [score], recommended: 0 })
+  expect text.contains("It could still be wrong in up to {percent}% of weighings")
+}
+
 expect [250_000, -1].map(error => error_milligrams(error)) == ["+0.250000", "-0.000001"]
