@@ -58,4 +58,33 @@ test "a long clean record doesn't promise that the candidate is never wrong" {
   expect text.contains("It could still be wrong in up to {percent}% of weighings")
 }
 
+type Weighings = Int where 1 <= it <= 1_000_000_000
+type Candidates = Int where 1 <= it <= 1000
+
+test "the printed risk is one that the clean record supports" (
+  weighings: Weighings,
+  candidates: Candidates,
+) {
+  score = Score { waits: [1], unsettled: weighings - 1, total_wait: weighings, false_approvals: 0 }
+  comparison = Comparison { trials: [], scores: [score], recommended: 0 }
+  text = recommendation(study_of(candidates), comparison)
+  rate = printed_percent(text) / 100.0
+
+  // If every candidate were wrong that often, at most 5% of studies would find a clean one.
+  expect rate <= 1.0
+  expect F64(candidates) * chance_of_no_mistake(rate, weighings) <= 0.05 + 1.0e-12
+
+  // That isn't so of a rate that's a tenth lower.
+  expect F64(candidates) * chance_of_no_mistake(0.9 * rate, weighings) > 0.05
+}
+
+fn chance_of_no_mistake(rate: F64, weighings: Int) -> F64 {
+  (F64(weighings) * (-rate).log1p()).exp()
+}
+
+fn printed_percent(text: Str) -> F64 {
+  rest = text.cut_text("wrong in up to ").1 else panic("no risk is given")
+  rest.cut('%').0.to_float() else panic("the risk isn't a number")
+}
+
 expect [250_000, -1].map(error => error_milligrams(error)) == ["+0.250000", "-0.000001"]
