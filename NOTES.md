@@ -22,7 +22,7 @@
 - A weighing depends on the seed and its number, and not on how many weighings there are, so `--trace` takes any number.
 - A stability test can't pass until it has seen its whole window.
 - Candidates are ranked by mean wait, and a tie goes to the one that's listed first. One that never shows the mark isn't recommended.
-- The confidence bound under the recommendation allows for how many candidates were tried.
+- The confidence bound under the recommendation allows for how many candidates were tried. It's rounded up, and has at least two significant digits, so it never reads as zero.
 - A reading halfway between two steps rounds away from zero.
 - The pan's moving mass is half the capacity, and the coil can lift 1.2 times the capacity. The disturbances' defaults don't scale with `--capacity` or `--step`.
 - Masses are whole nanograms up to 1000 kg, times are at most 3600 s, a filter has at most 16 passes, and the capacity is at least two steps. The servo is from 1 to 20 Hz with a damping from 0.3 to 2, where the loop is stable, and vibration is at most 1 m/s². Anything else is refused, and never rounded.

@@ -170,7 +170,7 @@ fn recommendation(study: Study, comparison: Comparison) -> Text {
   """
     Recommended: --filter {candidate.filter} --test {candidate.stability}
     It marked {score.waits.size} of {timed_weighings(score)} weighings, with a mean wait of {mean_wait(score)} s and no false approval.
-    It could still be wrong in up to {unseen_percent(study, score).to_fixed(2)}% of weighings (95% confidence). More --weighings narrow that.
+    It could still be wrong in up to {upper_bound_text(unseen_percent(study, score))}% of weighings (95% confidence). More --weighings narrow that.
 
     """
 }
@@ -180,4 +180,15 @@ fn recommendation(study: Study, comparison: Comparison) -> Text {
 fn unseen_percent(study: Study, score: Score) -> F64 {
   risk = 0.05 / F64(study.candidates.size)
   100.0 * (1.0 - risk.pow(1.0 / F64(timed_weighings(score))))
+}
+
+// Rounds up, so that the bound still holds as it's printed. It has two decimal places, or as many
+// more as two significant digits need.
+fn upper_bound_text(bound: F64) -> Text {
+  require bound > 0.0
+
+  var places = 2
+  while bound * 10.0.powi(places) < 10.0 { places += 1 }
+  scale = 10.0.powi(places)
+  ((bound * scale).ceil() / scale).to_fixed(places)
 }
