@@ -58,6 +58,15 @@ test "a false approval is listed however long it lasts" with scenarios {
   })
 }
 
+test "a mean that's marked as longer is below the one that a longer watch finds" with scenarios {
+  // One weighing's mark comes at 3.10 s, and the 18 waits then add up to 50.9 s, or 2.828 s each.
+  options = "--seed 14 -n 20 -f mean:0.5s:3 -t band:1s:1"
+  with_tool(() => {
+    expect run_command("{options} --duration 3.1s").stdout.contains("a mean wait of 2.83 s")
+    expect run_command("{options} --duration 3.05s").stdout.contains("a mean wait of >2.82 s")
+  })
+}
+
 test "every option reaches the study" with scenarios {
   balance = "--capacity 3kg --step 10mg --servo 4.5 --damping 1"
   room = "--vibration 5 --draft 1mg --noise 2mg --evaporation 3mg"
