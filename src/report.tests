@@ -23,6 +23,29 @@ test "a wait that may be longer than it was watched for says so" {
     == ["1.00", "1.50", ">6.00", ">6.00"]
 }
 
+type Wait = Int where 1 <= it <= 120
+
+test "a printed mean holds, however soon the missing marks would have come" (
+  waits: List<Wait>,
+  unsettled: u8,
+) {
+  count = waits.size + unsettled
+  if count == 0 { return }
+  marked = waits.map(wait => Int(wait)).sorted()
+  total_wait = marked.sum() + 120 * Int(unsettled)
+  text = mean_wait(Score { waits: marked, unsettled, total_wait, false_approvals: 0 })
+
+  // These totals are in hundredths of a second, of which a tick has five.
+  printed = count * (decimal.read(text.trim_prefix(">"), 2) else panic("not a time"))
+  watched = 5 * total_wait
+  expect text.starts_with(">") == (unsettled > 0)
+  if unsettled > 0 {
+    expect watched - count < printed <= watched
+  } else {
+    expect 2 * (printed - watched).abs() <= count
+  }
+}
+
 test "the summary gives the median, the 95th percentile and the longest wait" {
   waits = List.filled_by(200, index => index + 1)
   score = Score { waits, unsettled: 0, total_wait: waits.sum(), false_approvals: 1234 }
