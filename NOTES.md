@@ -22,6 +22,7 @@
 - A weighing depends on the seed and its number, and not on how many weighings there are, so `--trace` takes any number.
 - A stability test can't pass until it has seen its whole window.
 - Candidates are ranked by mean wait, and a tie goes to the one that's listed first. One that never shows the mark isn't recommended.
+- A mean wait is rounded to the nearest hundredth of a second, or down if it has `>`. The ranking uses the exact means.
 - The confidence bound under the recommendation allows for how many candidates were tried. It's rounded up, and has at least two significant digits, so it never reads as zero.
 - A reading halfway between two steps rounds away from zero.
 - The pan's moving mass is half the capacity, and the coil can lift 1.2 times the capacity. The disturbances' defaults don't scale with `--capacity` or `--step`.

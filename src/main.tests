@@ -241,10 +241,14 @@ test "the report agrees with an audit of each candidate's traces" with scenarios
 
       waits = audit.waits(traces)
       total = waits.sum(wait => wait.length)
-      mean = decimal.text(total.mul_div(1, waits.size, :half_even) else never, 2)
-      prefix = if waits.all(wait => wait.has_mark) { "" } else { ">" }
+      mean = if waits.all(wait => wait.has_mark) {
+        decimal.text(total.mul_div(1, waits.size, :half_even) else never, 2)
+      } else {
+        ">{decimal.text(total / waits.size, 2)}"
+      }
+
       expect summary.join(" ")
-        == "{filter} {stability} {prefix}{mean} {audit.wait_cells(waits).join(" ")} {wrong.size}"
+        == "{filter} {stability} {mean} {audit.wait_cells(waits).join(" ")} {wrong.size}"
       if wrong.is_empty() and waits.any(wait => wait.has_mark) {
         qualified.push((total, "Recommended: --filter {filter} --test {stability}\n"))
       }

@@ -138,10 +138,14 @@ fn waiting_times(study: Study, comparison: Comparison) -> Text {
 // The first weighing is never an overload, so this is at least 1.
 fn timed_weighings(score: Score) -> Int { score.waits.size + score.unsettled }
 
-// If a weighing ended without a mark, the real mean is longer than this, which ">" shows.
+// If a weighing ended without a mark, the real mean is longer than this, which ">" shows. It's then
+// rounded down, so that it still holds as it's printed.
 fn mean_wait(score: Score) -> Text {
-  mean = F64(score.total_wait) * units.tick_seconds / F64(timed_weighings(score))
-  "{if score.unsettled > 0 { ">" } else { "" }}{mean.to_fixed(2)}"
+  is_bound = score.unsettled > 0
+  rounding: Round = if is_bound { :floor } else { :half_even }
+  hundredths = score.total_wait.mul_div(units.tick_ms, 10 * timed_weighings(score), rounding)
+    else panic("no weighing was timed")
+  "{if is_bound { ">" } else { "" }}{decimal.text(hundredths, 2)}"
 }
 
 // The shortest wait within which this percentage of the weighings got their mark.
