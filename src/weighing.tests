@@ -179,6 +179,17 @@ test "a sample evaporates until nothing is left" {
   expect [0, 19, 49, 50].map(tick => sample.mass_at(tick)) == [980, 600, 0, 0]
 }
 
+test "an evaporating sample gets lighter all through its weighing, and the signal follows it" {
+  weighing = simulate(bench_in(Room { ..still_room(), evaporation: mass("1mg") }), each(3, 6, 9))
+  Sample { nanograms, loss_per_second, .. } = weighing.sample
+  expect loss_per_second > 0
+  for second in 1..=6 {
+    expect weighing.true_loads[20 * second - 1] == nanograms - second * loss_per_second
+  }
+
+  expect late_error(weighing) < 0.01 * F64(loss_per_second)
+}
+
 test "the signal stays finite on any bench" (design: Design, room: Room, seed: Int, number: u8) {
   weighing = simulate(Bench { design, room, duration: Span { ticks: 10 }, seed }, number)
   expect weighing.signal.all(reading => reading.abs() < 1.0e17)
