@@ -30,9 +30,9 @@ After its settings, the third prints:
     It marked 3 of 3 weighings, with a mean wait of 2.45 s and no false approval.
     It could still be wrong in up to 70.76% of weighings (95% confidence). More --weighings narrow that.
 
-A false approval is an unbroken run of readings that had the mark while they were further from the true load than `--tolerance`. "No mark" counts the weighings that ended without one. Each of those counts as the whole `--duration`, and `>` shows that the real wait is longer.
+A false approval is an unbroken run of readings that had the mark while they were further from the true load than `--tolerance`. "No mark" counts the weighings that ended without one. Each of those counts as the whole `--duration`, and `>` shows that the real wait is longer. The ranking and the confidence bound cover only the time that was watched, so set `--duration` to as long as a sample may stay on the pan.
 
-The exit code is 0 if a candidate is recommended or a trace is printed, 1 if none can be recommended, 2 for a wrong option and 3 if the output couldn't be written. 100,000 weighings of the built-in candidates take 30 to 45 s on four cores, and 135 MB. Both grow with `-n`, which has no cap, and the exit code is 102 if memory runs out.
+The exit code is 0 if a candidate is recommended or a trace is printed, 1 if none can be recommended, 2 for a wrong option and 3 if the report or the trace couldn't be written. 100,000 weighings of the built-in candidates take 30 to 45 s on four cores, and 135 MB. Both grow with `-n`, which has no cap, and the exit code is 102 if memory runs out.
 
 ## Candidates
 
@@ -52,7 +52,7 @@ The pan is a damped spring between two stops. A PID controller drives a coil of 
 
 ## What's proved and what's tested
 
-Proved, for every run that finishes:
+Proved, for every run that finishes. The proofs take the simulation's true loads and coil signal as given, and that those follow the model is only tested.
 
 **The display**
 - Each displayed weight is a whole multiple of the step. It's the filter's output to within half a step, give or take a thousandth of one for float error, for readings of up to 10¹² steps. Which way a halfway reading goes, and printing a weight, are only tested.
@@ -61,7 +61,7 @@ Proved, for every run that finishes:
 - A stability test looks at just its window, and doesn't pass until it has seen all of it. A band test then passes exactly when no two of those readings are further apart than its limit. A trend test's line is only tested.
 
 **The comparison**
-- It uses the step, capacity, tolerance, seed, duration and number of weighings that the options hold. If both `-f` and `-t` are given, it tries each of those filters with each of those tests, and no other candidate. Reading the options, and the built-in candidates, are only tested.
+- It uses the step, capacity, tolerance, seed, duration and number of weighings that the options hold. If both `-f` and `-t` are given, it tries each of those filters with each of those tests, and no other candidate. Reading the options, passing on those of the servo and the room, and the built-in candidates are only tested.
 - Every candidate is judged on the same weighings, each of which depends only on its number and the settings of the balance, the room, the duration and the seed.
 - A weighing's false approvals cover every reading that had the mark while it was wrong, and no other. Each is one whole unbroken run, and names its worst reading.
 - A wait ends at the first mark on that candidate's display. A weighing with no mark counts as its whole duration, and overloads are left out.
@@ -69,7 +69,7 @@ Proved, for every run that finishes:
 - If any candidate showed the mark and was never wrong, one of those is recommended: the one with the least mean wait, and the first in a tie.
 
 **The report**
-- Its table of false approvals has one row for each, and no other. The wording of a row's cells and the table's layout are only tested.
+- Its table of false approvals has one row for each, and no other. What a row says, including its times and weights, and the table's layout are only tested.
 - It ends with the recommendation, which names the candidate that was chosen. Spelling that name is only tested.
 - The report that's written is the one on the comparison that the options describe, and it's written whole unless the write fails. That the command gets as far as writing it, and its exit code, are only tested.
 
@@ -77,7 +77,7 @@ Checked on every call, with a panic if it fails: that an overload is by a nanogr
 
 Only tested:
 - The physics, against the loop's transfer function at several frequencies, dampings and loads.
-- The spread of the samples, and the strength and timing of each disturbance.
+- The spread of the samples, how they evaporate, and the strength and timing of each disturbance.
 - The filters and the trend test, against plain versions.
-- The printed means, percentiles and counts, the confidence bound and the trace. One test works the report's tables and its recommendation out again from the traces of its weighings.
+- The printed means, percentiles and counts, the confidence bound and the trace, including that each bound still holds once it's rounded. One test works the report's tables and its recommendation out again from the traces of its weighings.
 - That a seed repeats its report, on all cores.
