@@ -48,6 +48,76 @@ test "the exit code is 1 if no candidate can be recommended" with scenarios {
   })
 }
 
+test "a candidate doesn't win on a wait that was cut short" with scenarios {
+  expected = """
+    Balance: 220g in steps of 0.1mg, servo 6 Hz, damping 0.8
+    Room:    vibration 60 um/s^2, draft 0.02mg, noise 0.1mg, evaporation up to 0.1mg/s
+    Trials:  100 weighings of 12s from seed 1, with a tolerance of 0.3mg
+
+    False approvals: none
+
+    Seconds until the stable mark, leaving out overloads:
+    filter       test        mean  median   95%  longest  no mark  false
+    mean:0.5s:2  band:1s:1  >2.63    2.45  3.00   >12.00        1      0
+    mean:0.5s:3  band:1s:1   2.81    2.80  3.00     3.25        0      0
+
+    Recommended: --filter mean:0.5s:3 --test band:1s:1
+    It marked 90 of 90 weighings, with a mean wait of 2.81 s and no false approval.
+    It could still be wrong in up to 4.02% of weighings (95% confidence). More --weighings narrow that.
+
+    """
+  with_tool(() => {
+    expect run_command("--tolerance 0.3mg -f mean:0.5s:2 -f mean:0.5s:3 -t band:1s:1")
+      == CommandResult { stdout: expected }
+  })
+}
+
+test "a longer watch finds the wait that was cut short, and the same winner" with scenarios {
+  expected = """
+    Balance: 220g in steps of 0.1mg, servo 6 Hz, damping 0.8
+    Room:    vibration 60 um/s^2, draft 0.02mg, noise 0.1mg, evaporation up to 0.1mg/s
+    Trials:  100 weighings of 60s from seed 1, with a tolerance of 0.3mg
+
+    False approvals: none
+
+    Seconds until the stable mark, leaving out overloads:
+    filter       test       mean  median   95%  longest  no mark  false
+    mean:0.5s:2  band:1s:1  2.88    2.45  3.00    34.80        0      0
+    mean:0.5s:3  band:1s:1  2.81    2.80  3.00     3.25        0      0
+
+    Recommended: --filter mean:0.5s:3 --test band:1s:1
+    It marked 90 of 90 weighings, with a mean wait of 2.81 s and no false approval.
+    It could still be wrong in up to 4.02% of weighings (95% confidence). More --weighings narrow that.
+
+    """
+  with_tool(() => {
+    expect run_command(
+      "--tolerance 0.3mg -f mean:0.5s:2 -f mean:0.5s:3 -t band:1s:1 --duration 60s"
+    ) == CommandResult { stdout: expected }
+  })
+}
+
+test "a candidate that hardly ever marks isn't recommended" with scenarios {
+  expected = """
+    Balance: 220g in steps of 0.1mg, servo 6 Hz, damping 0.8
+    Room:    vibration 60 um/s^2, draft 0.02mg, noise 0.1mg, evaporation up to 0.1mg/s
+    Trials:  100 weighings of 1.3s from seed 1, with a tolerance of 0.2mg
+
+    False approvals: none
+
+    Seconds until the stable mark, leaving out overloads:
+    filter            test          mean  median    95%  longest  no mark  false
+    adaptive:1.5s:50  band:0.5s:1  >1.29   >1.30  >1.30    >1.30       80      0
+
+    Recommended: none. Every candidate approved a wrong reading or left a weighing without the mark.
+
+    """
+  with_tool(() => {
+    expect run_command("--duration 1.3s -f adaptive:1.5s:50 -t band:0.5s:1")
+      == CommandResult { exit_code: 1, stdout: expected }
+  })
+}
+
 test "a false approval is listed however long it lasts" with scenarios {
   room = "--vibration 0 --draft 0g --noise 0g"
   with_tool(() => {
