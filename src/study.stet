@@ -210,14 +210,16 @@ fn recommend(scores: [Score]) -> Int? {
   best
 }
 
-// The candidate showed the mark at some time, and never on a wrong weight.
+// The candidate showed the mark in every weighing that isn't an overload, and never on a wrong
+// weight.
 spec fn qualifies(study: Study, candidate: Candidate) -> Bool {
   is_clean = every index in 0..study.weighings {
     is_never_wrong(study, candidate, weighing.simulate(study.bench, index + 1))
   }
 
-  is_clean and any index in 0..study.weighings {
-    first_mark(study, candidate, weighing.simulate(study.bench, index + 1)) is not none
+  is_clean and every index in 0..study.weighings {
+    recorded = weighing.simulate(study.bench, index + 1)
+    recorded.sample.kind is :overload or first_mark(study, candidate, recorded) is not none
   }
 }
 
@@ -245,6 +247,15 @@ pub fn Study.compare(self) -> Comparison uses nothing {
   claim if result.recommended is some(best) {
     every index in 0..@weighings {
       is_never_wrong(self, @candidates[best], weighing.simulate(@bench, index + 1))
+    }
+  }
+
+  // Nobody was left waiting for it: it showed the mark unless the pan was really overloaded.
+  claim if result.recommended is some(best) {
+    every index in 0..@weighings {
+      recorded = weighing.simulate(@bench, index + 1)
+      first_mark(self, @candidates[best], recorded) is not none
+        or every load in recorded.true_loads { load > @bench.design.capacity.nanograms }
     }
   }
 

@@ -1,6 +1,7 @@
 import ./benches { bench_in, lively_room, mass, still_room }
 import ./filter { Filter }
 import ./stability { Test }
+import ./units { Span }
 import ./weighing { Room }
 
 fn candidate(filter_text: Str, test_text: Str) -> Candidate {
@@ -65,6 +66,22 @@ test "giving up on weighings doesn't make a candidate look quick" {
 
 fn settled(first_stable_tick: Int?) -> Verdict {
   Verdict { first_stable_tick, false_approvals: [] }
+}
+
+// Most watches of these lengths end while some of the weighings are still waiting for the mark.
+type ShortWatch = Int where 10 <= it <= 80
+
+test "the recommended candidate's waits are the ones that a longer watch finds" (
+  seed: Int,
+  ticks: ShortWatch,
+) {
+  long = study_in(lively_room(), [brisk(), careful()], seed)
+  short = Study { ..long, bench: Bench { ..long.bench, duration: Span { ticks } } }
+  comparison = short.compare()
+  best = comparison.recommended else return
+  longer = long.compare().scores[best]
+  expect comparison.scores[best].waits == longer.waits
+  expect comparison.scores[best].total_wait == longer.total_wait
 }
 
 test "a candidate's score doesn't depend on its rivals" {
