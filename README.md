@@ -1,6 +1,6 @@
 # When the Balance Settles
 
-`settle` simulates a precision balance, to find a display filter and a stability test that show the stable mark quickly and never on a wrong weight. It tries every filter with every test on the same seeded weighings. It lists each false approval, gives each candidate's waiting time, and recommends the quickest candidate that had no false approval.
+`settle` simulates a precision balance, to find a display filter and a stability test that show the stable mark quickly and never on a wrong weight. It tries every filter with every test on the same seeded weighings. It lists each false approval, gives each candidate's waiting time, and recommends the quickest candidate that had no false approval and showed the mark in every weighing that isn't an overload.
 
 ## Running it
 
@@ -30,7 +30,7 @@ After its settings, the third prints:
     It marked 3 of 3 weighings, with a mean wait of 2.45 s and no false approval.
     It could still be wrong in up to 70.76% of weighings (95% confidence). More --weighings narrow that.
 
-A false approval is an unbroken run of readings that had the mark while they were further from the true load than `--tolerance`. "No mark" counts the weighings that ended without one. Each of those counts as the whole `--duration`, and `>` shows that the real wait is longer. The ranking and the confidence bound cover only the time that was watched, so set `--duration` to as long as a sample may stay on the pan.
+A false approval is an unbroken run of readings that had the mark while they were further from the true load than `--tolerance`. "No mark" counts the weighings that ended without one. Each of those counts as the whole `--duration`, and `>` shows that the real wait is longer. The trials can't say how much longer, so such a candidate keeps its row but isn't recommended. A longer `--duration` may let it qualify. The ranking and the confidence bound cover only the time that was watched, so set `--duration` to as long as a sample may stay on the pan.
 
 The exit code is 0 if a candidate is recommended or a trace is printed, 1 if none can be recommended, 2 for a wrong option and 3 if the report or the trace couldn't be written. 100,000 weighings of the built-in candidates take 30 to 45 s on four cores, and 135 MB. Both grow with `-n`, which has no cap, and the exit code is 102 if memory runs out.
 
@@ -66,7 +66,8 @@ Proved, for every run that finishes. The proofs take the simulation's true loads
 - A weighing's false approvals cover every reading that had the mark while it was wrong, and no other. Each is one whole unbroken run, and names its worst reading.
 - A wait ends at the first mark on that candidate's display. A weighing with no mark counts as its whole duration, and overloads are left out.
 - The recommended candidate never marked a wrong weight, at any moment of any of the weighings.
-- If any candidate showed the mark and was never wrong, one of those is recommended: the one with the least mean wait, and the first in a tie.
+- The recommended candidate showed the mark in every weighing that wasn't an overload. A mark on the last reading counts.
+- If any candidate showed the mark in all of those and was never wrong, one such candidate is recommended: the one with the least mean wait, and the first in a tie.
 
 **The report**
 - Its table of false approvals has one row for each, and no other. What a row says, including its times and weights, and the table's layout are only tested.

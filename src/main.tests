@@ -43,7 +43,7 @@ test "the exit code is 1 if no candidate can be recommended" with scenarios {
     result = run_command("-n 3 -f mean:0.5s:2 -t band:50ms:100 -t band:20s:1")
     expect result.exit_code == 1
     expect result.stdout.ends_with(
-      "Recommended: none. Every candidate approved a wrong reading or never showed the mark.\n"
+      "Recommended: none. Every candidate approved a wrong reading or left a weighing without the mark.\n"
     )
   })
 }
@@ -118,6 +118,108 @@ test "a candidate that hardly ever marks isn't recommended" with scenarios {
   })
 }
 
+test "a mark on a weighing's last reading counts" with scenarios {
+  expected = """
+    Balance: 220g in steps of 0.1mg, servo 6 Hz, damping 0.8
+    Room:    vibration 60 um/s^2, draft 0.02mg, noise 0.1mg, evaporation up to 0.1mg/s
+    Trials:  20 weighings of 3.1s from seed 14, with a tolerance of 0.2mg
+
+    False approvals: none
+
+    Seconds until the stable mark, leaving out overloads:
+    filter       test       mean  median   95%  longest  no mark  false
+    mean:0.5s:3  band:1s:1  2.83    2.85  3.10     3.10        0      0
+
+    Recommended: --filter mean:0.5s:3 --test band:1s:1
+    It marked 18 of 18 weighings, with a mean wait of 2.83 s and no false approval.
+    It could still be wrong in up to 15.34% of weighings (95% confidence). More --weighings narrow that.
+
+    """
+  with_tool(() => {
+    expect run_command("--seed 14 -n 20 --duration 3.1s -f mean:0.5s:3 -t band:1s:1")
+      == CommandResult { stdout: expected }
+  })
+}
+
+test "a candidate that misses one mark by one reading keeps its row, but isn't recommended"
+    with scenarios {
+  expected = """
+    Balance: 220g in steps of 0.1mg, servo 6 Hz, damping 0.8
+    Room:    vibration 60 um/s^2, draft 0.02mg, noise 0.1mg, evaporation up to 0.1mg/s
+    Trials:  20 weighings of 3.05s from seed 14, with a tolerance of 0.2mg
+
+    False approvals: none
+
+    Seconds until the stable mark, leaving out overloads:
+    filter       test        mean  median    95%  longest  no mark  false
+    mean:0.5s:3  band:1s:1  >2.82    2.85  >3.05    >3.05        1      0
+
+    Recommended: none. Every candidate approved a wrong reading or left a weighing without the mark.
+
+    """
+  with_tool(() => {
+    expect run_command("--seed 14 -n 20 --duration 3.05s -f mean:0.5s:3 -t band:1s:1")
+      == CommandResult { exit_code: 1, stdout: expected }
+  })
+}
+
+test "none is recommended if one candidate is wrong and the other misses a mark" with scenarios {
+  expected = """
+    Balance: 220g in steps of 0.1mg, servo 6 Hz, damping 0.8
+    Room:    vibration 60 um/s^2, draft 0.02mg, noise 0.1mg, evaporation up to 0.1mg/s
+    Trials:  100 weighings of 12s from seed 1, with a tolerance of 0.2mg
+
+    False approvals, each with its worst reading:
+    filter       test         weighing  sample       from s  to s  shown g        true g   error mg
+    mean:0.5s:2  band:0.5s:1        26  evaporating    2.25  2.30   3.9598   3.959590983  +0.209017
+    mean:0.5s:2  band:0.5s:1        45  solid          1.80  1.90  14.5713  14.571082932  +0.217068
+
+    Seconds until the stable mark, leaving out overloads:
+    filter       test          mean  median   95%  longest  no mark  false
+    mean:0.5s:2  band:0.5s:1   1.96    1.95  2.15     4.20        0      2
+    mean:0.5s:2  band:1s:1    >2.63    2.45  3.00   >12.00        1      0
+
+    Recommended: none. Every candidate approved a wrong reading or left a weighing without the mark.
+
+    """
+  with_tool(() => {
+    expect run_command("-f mean:0.5s:2 -t band:0.5s:1 -t band:1s:1")
+      == CommandResult { exit_code: 1, stdout: expected }
+  })
+}
+
+test "the quickest candidate that's never wrong and misses no mark is recommended" with scenarios {
+  expected = """
+    Balance: 220g in steps of 0.1mg, servo 6 Hz, damping 0.8
+    Room:    vibration 60 um/s^2, draft 0.02mg, noise 0.1mg, evaporation up to 0.1mg/s
+    Trials:  100 weighings of 12s from seed 1, with a tolerance of 0.2mg
+
+    False approvals, each with its worst reading:
+    filter       test         weighing  sample       from s  to s  shown g        true g   error mg
+    mean:0.5s:2  band:0.5s:1        26  evaporating    2.25  2.30   3.9598   3.959590983  +0.209017
+    mean:0.5s:2  band:0.5s:1        45  solid          1.80  1.90  14.5713  14.571082932  +0.217068
+    mean:0.5s:3  band:0.5s:1        26  evaporating    2.25  2.45   3.9598   3.959577194  +0.222806
+
+    Seconds until the stable mark, leaving out overloads:
+    filter       test          mean  median   95%  longest  no mark  false
+    mean:0.5s:2  band:0.5s:1   1.96    1.95  2.15     4.20        0      2
+    mean:0.5s:2  band:1s:1    >2.63    2.45  3.00   >12.00        1      0
+    mean:0.5s:2  trend:2s:1    3.66    3.40  6.15    11.35        0      0
+    mean:0.5s:3  band:0.5s:1   2.30    2.30  2.45     2.50        0      1
+    mean:0.5s:3  band:1s:1     2.81    2.80  3.00     3.25        0      0
+    mean:0.5s:3  trend:2s:1   >3.94    3.80  4.95   >12.00        1      0
+
+    Recommended: --filter mean:0.5s:3 --test band:1s:1
+    It marked 90 of 90 weighings, with a mean wait of 2.81 s and no false approval.
+    It could still be wrong in up to 5.19% of weighings (95% confidence). More --weighings narrow that.
+
+    """
+  with_tool(() => {
+    expect run_command("-f mean:0.5s:2 -f mean:0.5s:3 -t band:0.5s:1 -t band:1s:1 -t trend:2s:1")
+      == CommandResult { stdout: expected }
+  })
+}
+
 test "a false approval is listed however long it lasts" with scenarios {
   room = "--vibration 0 --draft 0g --noise 0g"
   with_tool(() => {
@@ -133,7 +235,7 @@ test "a mean that's marked as longer is below the one that a longer watch finds"
   options = "--seed 14 -n 20 -f mean:0.5s:3 -t band:1s:1"
   with_tool(() => {
     expect run_command("{options} --duration 3.1s").stdout.contains("a mean wait of 2.83 s")
-    expect run_command("{options} --duration 3.05s").stdout.contains("a mean wait of >2.82 s")
+    expect run_command("{options} --duration 3.05s").stdout.contains("band:1s:1  >2.82  ")
   })
 }
 
@@ -319,7 +421,7 @@ test "the report agrees with an audit of each candidate's traces" with scenarios
 
       expect summary.join(" ")
         == "{filter} {stability} {mean} {audit.wait_cells(waits).join(" ")} {wrong.size}"
-      if wrong.is_empty() and waits.any(wait => wait.has_mark) {
+      if wrong.is_empty() and waits.all(wait => wait.has_mark) {
         qualified.push((total, "Recommended: --filter {filter} --test {stability}\n"))
       }
     }

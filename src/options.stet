@@ -10,7 +10,7 @@ import ./weighing { Bench, Room, Vibration }
 
 // Simulates a precision balance, and tries every filter with every stability test on the same
 // seeded weighings. It lists each false approval, and recommends the quickest candidate that had
-// none.
+// none and showed the mark in every weighing that isn't an overload.
 pub data Options {
   // a filter to try: mean:TIME:PASSES, lowpass:TIME:PASSES or adaptive:TIME:DIGITS
   filters: List<Filter>,

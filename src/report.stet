@@ -167,7 +167,7 @@ fn recommendation(study: Study, comparison: Comparison) -> Text {
   }
 
   best = comparison.recommended
-    else return "Recommended: none. Every candidate approved a wrong reading or never showed the mark.\n"
+    else return "Recommended: none. Every candidate approved a wrong reading or left a weighing without the mark.\n"
 
   candidate = study.candidates[best]
   score = comparison.scores[best]

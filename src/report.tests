@@ -53,11 +53,11 @@ test "the summary gives the median, the 95th percentile and the longest wait" {
   expect text.lines()[2].words().list()[3..] == ["5.00", "9.50", "10.00", "0", "1234"]
 }
 
-test "the recommendation counts the weighings that never got the mark" {
-  score = Score { waits: [10, 20, 30], unsettled: 1, total_wait: 180, false_approvals: 0 }
+test "the recommendation gives the number of weighings, the mean wait and the risk" {
+  score = Score { waits: [10, 20, 30, 120], unsettled: 0, total_wait: 180, false_approvals: 0 }
   text = recommendation(study_of(1), Comparison { trials: [], scores: [score], recommended: 0 })
   expect text.lines()[1..] == [
-    "It marked 3 of 4 weighings, with a mean wait of >2.25 s and no false approval.",
+    "It marked 4 of 4 weighings, with a mean wait of 2.25 s and no false approval.",
     "It could still be wrong in up to 52.72% of weighings (95% confidence). More --weighings narrow that.",
   ]
 }
@@ -88,6 +88,7 @@ test "the printed risk is one that the clean record supports" (
   weighings: Weighings,
   candidates: Candidates,
 ) {
+  // The risk needs only the number of weighings, and `unsettled` gives that without a huge list.
   score = Score { waits: [1], unsettled: weighings - 1, total_wait: weighings, false_approvals: 0 }
   comparison = Comparison { trials: [], scores: [score], recommended: 0 }
   text = recommendation(study_of(candidates), comparison)

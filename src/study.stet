@@ -171,22 +171,22 @@ fn score(trials: [Trial], at: Int, duration_ticks: Int) -> Score {
   Score { waits, unsettled, total_wait, false_approvals }
 }
 
-// A candidate that never shows the mark is never wrong, but it's of no use either.
-fn Score.is_eligible(self) -> Bool { @false_approvals == 0 and not @waits.is_empty() }
+// The trials can't say how long a missing mark would have taken, or whether it would have been
+// right.
+fn Score.is_eligible(self) -> Bool { @false_approvals == 0 and @unsettled == 0 }
 
 // Returns the position of the eligible candidate that waits least. A tie goes to the earlier one.
 fn recommend(scores: [Score]) -> Int? {
-  claim (result is none) == every each_score in scores {
-    each_score.false_approvals != 0 or each_score.waits.is_empty()
-  }
+  claim (result is none)
+    == every each_score in scores { each_score.false_approvals != 0 or each_score.unsettled != 0 }
 
   claim if result is some(best) {
-    0 <= best < scores.size and scores[best].false_approvals == 0 and scores[best].waits.size > 0
+    0 <= best < scores.size and scores[best].false_approvals == 0 and scores[best].unsettled == 0
   }
 
   claim if result is some(best) {
     every other in scores {
-      if other.false_approvals == 0 and other.waits.size > 0 {
+      if other.false_approvals == 0 and other.unsettled == 0 {
         scores[best].total_wait <= other.total_wait
       }
     }
@@ -194,7 +194,7 @@ fn recommend(scores: [Score]) -> Int? {
 
   claim if result is some(best) {
     every earlier in scores[..best] {
-      if earlier.false_approvals == 0 and earlier.waits.size > 0 {
+      if earlier.false_approvals == 0 and earlier.unsettled == 0 {
         scores[best].total_wait < earlier.total_wait
       }
     }
@@ -229,7 +229,7 @@ fn Study.score_candidate(self, trials: [Trial], at: Int) -> Score {
   proved require every index, trial in trials { sums_up(trial, self, at, index + 1) }
   claim result == score(trials, at, @bench.duration.ticks)
   claim result.total_wait == total_wait(trials, at, @bench.duration.ticks)
-  claim (result.false_approvals == 0 and result.waits.size > 0) == qualifies(self, @candidates[at])
+  claim (result.false_approvals == 0 and result.unsettled == 0) == qualifies(self, @candidates[at])
 
   score(trials, at, @bench.duration.ticks)
 }
@@ -291,7 +291,7 @@ pub fn Study.compare(self) -> Comparison uses nothing {
   trials = parallel.filled_by(@weighings, index => @run_trial(index + 1))
   scores = List.filled_by(@candidates.size, at => @score_candidate(trials, at))
   prove every at, each_score in scores {
-    (each_score.false_approvals == 0 and each_score.waits.size > 0)
+    (each_score.false_approvals == 0 and each_score.unsettled == 0)
       == qualifies(self, @candidates[at])
   }
 

@@ -75,7 +75,8 @@ test "the recommended candidate's waits are the ones that a longer watch finds" 
   seed: Int,
   ticks: ShortWatch,
 ) {
-  long = study_in(lively_room(), [brisk(), careful()], seed)
+  room = each(still_room(), lively_room())
+  long = study_in(room, [brisk(), careful()], seed)
   short = Study { ..long, bench: Bench { ..long.bench, duration: Span { ticks } } }
   comparison = short.compare()
   best = comparison.recommended else return

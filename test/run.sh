@@ -16,9 +16,11 @@ expect_exit() {
 
 expect_exit 0 --help
 grep -q '^usage: settle' out
+grep -q "showed the mark in every weighing that isn't an overload" out
 
 # With no options, it tries the built-in candidates on 100 weighings.
 expect_exit 0
+grep -qx 'Recommended: --filter mean:0.5s:3 --test band:1s:1' out
 mv out defaults
 expect_exit 0 -n 100 -f mean:0.5s:2 -f mean:0.5s:3 -f lowpass:0.1s:4 -f adaptive:1.5s:50 \
   -t band:0.5s:1 -t band:1s:1 -t band:2s:1 -t trend:2s:1
@@ -30,13 +32,14 @@ mv out first
 expect_exit 0 -n 2000
 cmp first out
 
-# The recommended candidate isn't in the list of false approvals, and the list matches the counts.
+# The recommended candidate missed no mark and isn't in the list of false approvals, and the list
+# matches the counts.
 awk '
   NF == 9 && $3 ~ /^[0-9]+$/ { listed[$1 " " $2]++; rows++ }
-  NF == 8 && $8 ~ /^[0-9]+$/ { counted[$1 " " $2] = $8 }
+  NF == 8 && $8 ~ /^[0-9]+$/ { missed[$1 " " $2] = $7; counted[$1 " " $2] = $8 }
   $1 == "Recommended:" { best = $3 " " $5 }
   END {
-    if (rows == 0 || !(best in counted) || (best in listed)) exit 1
+    if (rows == 0 || !(best in counted) || (best in listed) || missed[best] != 0) exit 1
     for (candidate in counted) if (counted[candidate] != listed[candidate] + 0) exit 1
   }' out
 
