@@ -28,7 +28,7 @@ After its settings, the third prints:
 
     Recommended: --filter mean:0.5s:2 --test band:1s:1
     It marked 3 of 3 weighings, with a mean wait of 2.45 s and no false approval.
-    It could still be wrong in up to 70.76% of weighings (95% confidence). More --weighings narrow that.
+    It could still be wrong in up to 70.76% of weighings that last 12s (95% confidence). More --weighings narrow that.
 
 A false approval is an unbroken run of readings that had the mark while they were further from the true load than `--tolerance`. "No mark" counts the weighings that ended without one. Each of those counts as the whole `--duration`, and `>` shows that the real wait is longer. The trials can't say how much longer, so such a candidate keeps its row but isn't recommended. A longer `--duration` may let it qualify. The ranking and the confidence bound cover only the time that was watched, so set `--duration` to as long as a sample may stay on the pan.
 

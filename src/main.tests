@@ -29,7 +29,7 @@ test "the report lists false approvals, then waits, then the recommendation" wit
 
     Recommended: --filter mean:0.5s:2 --test band:1s:1
     It marked 3 of 3 weighings, with a mean wait of 2.45 s and no false approval.
-    It could still be wrong in up to 74.46% of weighings (95% confidence). More --weighings narrow that.
+    It could still be wrong in up to 74.46% of weighings that last 12s (95% confidence). More --weighings narrow that.
 
     """
   with_tool(() => {
@@ -63,7 +63,7 @@ test "a candidate doesn't win on a wait that was cut short" with scenarios {
 
     Recommended: --filter mean:0.5s:3 --test band:1s:1
     It marked 90 of 90 weighings, with a mean wait of 2.81 s and no false approval.
-    It could still be wrong in up to 4.02% of weighings (95% confidence). More --weighings narrow that.
+    It could still be wrong in up to 4.02% of weighings that last 12s (95% confidence). More --weighings narrow that.
 
     """
   with_tool(() => {
@@ -87,7 +87,7 @@ test "a longer watch finds the wait that was cut short, and the same winner" wit
 
     Recommended: --filter mean:0.5s:3 --test band:1s:1
     It marked 90 of 90 weighings, with a mean wait of 2.81 s and no false approval.
-    It could still be wrong in up to 4.02% of weighings (95% confidence). More --weighings narrow that.
+    It could still be wrong in up to 4.02% of weighings that last 60s (95% confidence). More --weighings narrow that.
 
     """
   with_tool(() => {
@@ -132,7 +132,7 @@ test "a mark on a weighing's last reading counts" with scenarios {
 
     Recommended: --filter mean:0.5s:3 --test band:1s:1
     It marked 18 of 18 weighings, with a mean wait of 2.83 s and no false approval.
-    It could still be wrong in up to 15.34% of weighings (95% confidence). More --weighings narrow that.
+    It could still be wrong in up to 15.34% of weighings that last 3.1s (95% confidence). More --weighings narrow that.
 
     """
   with_tool(() => {
@@ -211,7 +211,7 @@ test "the quickest candidate that's never wrong and misses no mark is recommende
 
     Recommended: --filter mean:0.5s:3 --test band:1s:1
     It marked 90 of 90 weighings, with a mean wait of 2.81 s and no false approval.
-    It could still be wrong in up to 5.19% of weighings (95% confidence). More --weighings narrow that.
+    It could still be wrong in up to 5.19% of weighings that last 12s (95% confidence). More --weighings narrow that.
 
     """
   with_tool(() => {

@@ -174,7 +174,7 @@ fn recommendation(study: Study, comparison: Comparison) -> Text {
   """
     Recommended: --filter {candidate.filter} --test {candidate.stability}
     It marked {score.waits.size} of {timed_weighings(score)} weighings, with a mean wait of {mean_wait(score)} s and no false approval.
-    It could still be wrong in up to {upper_bound_text(unseen_percent(study, score))}% of weighings (95% confidence). More --weighings narrow that.
+    It could still be wrong in up to {upper_bound_text(unseen_percent(study, score))}% of weighings that last {study.bench.duration} (95% confidence). More --weighings narrow that.
 
     """
 }

@@ -58,7 +58,7 @@ test "the recommendation gives the number of weighings, the mean wait and the ri
   text = recommendation(study_of(1), Comparison { trials: [], scores: [score], recommended: 0 })
   expect text.lines()[1..] == [
     "It marked 4 of 4 weighings, with a mean wait of 2.25 s and no false approval.",
-    "It could still be wrong in up to 52.72% of weighings (95% confidence). More --weighings narrow that.",
+    "It could still be wrong in up to 52.72% of weighings that last 6s (95% confidence). More --weighings narrow that.",
   ]
 }
 
