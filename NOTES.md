@@ -1,12 +1,7 @@
 # Notes
 
 ## Open questions about the spec
-- **How long does a sample stay on the pan?** Here it's 12 s unless the user sets it, and nothing later is judged. The default run's winner is wrong in 6 of its 90 weighings if they last 600 s. With `--duration 1.3s` the winner has marked just 10 and is said to be wrong in at most 6.21%, yet over 12 s it's wrong in 23 of the 90. The alternative is to refuse a duration that ends before the pan has settled.
-- **Does a mark that lingers from the empty pan count?** Here it isn't modeled: a weighing starts as the sample touches a tared, empty pan, with the mark off and the test's history empty. If the test had been watching a steady zero, the default run's winner would keep the mark on a wrong weight, for up to 0.55 s, in about 4% of weighings. That would rule it out.
-- **How does the balance know that it's overloaded, if the stability test never sees the true load?** No noisy signal can tell a load just over the capacity from one just under it. So the pan has an ideal overload switch, which is wired to the display and not to the test. A real switch has a margin, which isn't modeled. The rule rests wholly on this switch: without it, the default run's winner would mark 94 of 100 overloads, and 35 of them at or below the capacity.
-- **What is the right reading for an evaporating sample?** Here it's the sample's mass at the moment of the reading, and not its mass when it was put on the pan. So a filter's lag counts against it, but the mass that was lost while waiting doesn't. If that counted, the default run's winner would be wrong at its first mark on 2 of 30 evaporating samples.
-- **How far off is wrong?** More than a tolerance, which is two display steps unless the user sets it.
-- **Does only the first stable mark count?** No. An operator may copy the display whenever the mark is lit, so every reading of a weighing is judged.
+None.
 
 ## Rules that must always hold
 1. A displayed weight is a whole multiple of the display step.
@@ -19,6 +14,12 @@
 8. If any candidate did both, the quickest of those is recommended.
 
 ## Other rules
+- A sample stays for `--duration`. Nothing later is judged, and no duration is refused for being short.
+- A weighing starts with the mark off and the test's history empty. A mark that lingers from the empty pan isn't modeled.
+- The overload switch is ideal. It's wired to the display, and not to the stability test.
+- An evaporating sample's right reading is its mass at that moment.
+- The tolerance is two steps unless it's set.
+- Every marked reading is judged, and not only the first.
 - The sample is let go over 0.1 to 0.4 s. Its true load is its whole mass from the start, and its wait is counted from the start to the first mark, right or wrong.
 - Loads range up to the capacity, and light ones are commoner. An overload exceeds it by anything from a nanogram to half the capacity, evenly in orders of magnitude, and shows no weight at all.
 - Weighings whose numbers end in 3, 6 or 9 evaporate, each at its own steady rate until nothing is left. Those that end in 0 are overloads.

@@ -50,6 +50,12 @@ Repeat `-f` and `-t` for as many as you like. The balance takes a reading every 
 
 The pan is a damped spring between two stops. A PID controller drives a coil of limited force to hold it level, and the coil's force, with electrical noise, is the signal. The bench shakes at three frequencies from 2 to 30 Hz. The air wanders, and each weighing starts with a gust from the door. Of every ten weighings, six are solids, three evaporate and one is an overload. The constants are plausible ones, and weren't fitted to a real balance. NOTES.md has the decisions behind the model.
 
+The model has these limits:
+- A sample stays for `--duration`. Nothing later is judged, and no duration is refused for being short.
+- A weighing starts with the mark off and the test's history empty. A mark that lingers from the empty pan isn't modeled, though on a real balance it could stay lit on a wrong weight as the sample lands.
+- The overload switch is ideal. It closes exactly when the true load is above the capacity, where a real one has a margin.
+- An evaporating sample's right reading is its mass at that moment, so the mass that it lost during the wait doesn't count as an error.
+
 ## What's proved and what's tested
 
 Proved, for every run that finishes. The proofs take the simulation's true loads and coil signal as given, and that those follow the model is only tested.
@@ -65,9 +71,8 @@ Proved, for every run that finishes. The proofs take the simulation's true loads
 - Every candidate is judged on the same weighings, each of which depends only on its number and the settings of the balance, the room, the duration and the seed.
 - A weighing's false approvals cover every reading that had the mark while it was wrong, and no other. Each is one whole unbroken run, and names its worst reading.
 - A wait ends at the first mark on that candidate's display. A weighing with no mark counts as its whole duration, and overloads are left out.
-- The recommended candidate never marked a wrong weight, at any moment of any of the weighings.
-- The recommended candidate showed the mark in every weighing that wasn't an overload. A mark on the last reading counts.
-- If any candidate showed the mark in all of those and was never wrong, one such candidate is recommended: the one with the least mean wait, and the first in a tie.
+- The recommended candidate showed the mark in every weighing that wasn't an overload, and never marked a wrong weight, at any moment of any of the weighings. A mark on a weighing's last reading counts.
+- If any candidate did both, one of those is recommended: the one with the least mean wait, and the first in a tie.
 
 **The report**
 - Its table of false approvals has one row for each, and no other. What a row says, including its times and weights, and the table's layout are only tested.
