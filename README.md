@@ -30,7 +30,7 @@ After its settings, the third prints:
     It marked 3 of 3 weighings, with a mean wait of 2.45 s and no false approval.
     It could still be wrong in up to 70.76% of weighings that last 12s (95% confidence). More --weighings narrow that.
 
-A false approval is an unbroken run of readings that had the mark while they were further from the true load than `--tolerance`. "No mark" counts the weighings that ended without one. Each of those counts as the whole `--duration`, and `>` shows that the real wait is longer. The trials can't say how much longer, so such a candidate keeps its row but isn't recommended. A longer `--duration` may let it qualify. The ranking and the confidence bound cover only the time that was watched, so set `--duration` to as long as a sample may stay on the pan.
+A false approval is an unbroken run of readings that had the mark while they were further from the true load than `--tolerance`. "No mark" counts the weighings that ended without one. Each of those counts as the whole `--duration`, and `>` shows that the real wait is longer. The trials can't say how much longer, so a candidate that missed a mark keeps its row but isn't recommended. A longer `--duration` may let a passed-over candidate qualify. The ranking and the confidence bound cover only the time that was watched, so set `--duration` to as long as a sample may stay on the pan.
 
 The exit code is 0 if a candidate is recommended or a trace is printed, 1 if none can be recommended, 2 for a wrong option and 3 if the report or the trace couldn't be written. 100,000 weighings of the built-in candidates take 30 to 45 s on four cores, and 135 MB. Both grow with `-n`, which has no cap, and the exit code is 102 if memory runs out.
 
