@@ -7,11 +7,12 @@ None.
 1. A displayed weight is a whole multiple of the display step.
 2. An overloaded pan never shows as stable.
 3. The stability test never sees the true load.
-4. A candidate with any false approval in the trials is never recommended.
+4. A candidate with any false approval in the trials, in any room, is never recommended.
 5. Every approval of a wrong reading is reported, and no right reading is reported as wrong.
 6. Every candidate gets the same weighings, and the same seed gives the same weighings again.
-7. The recommended candidate showed the mark in every weighing that wasn't an overload, and never on a wrong weight.
-8. If any candidate did both, the quickest of those is recommended.
+7. The recommended candidate never marked a wrong weight in any room, and marked every weighing in a working room that wasn't an overload. A working room is one with a share above 0, and a run without `--room` has just one room, which is a working one.
+8. If any candidate did both, the one with the least overall mean is recommended.
+9. A room's rows are those of a plain run with its values, whatever other rooms are given, and in whatever order.
 
 ## Other rules
 - A sample stays for `--duration`. Nothing later is judged, and no duration is refused for being short.
@@ -25,9 +26,11 @@ None.
 - Weighings whose numbers end in 3, 6 or 9 evaporate, each at its own steady rate until nothing is left. Those that end in 0 are overloads.
 - A weighing depends on the seed and its number, and not on how many weighings there are, so `--trace` takes any number.
 - A stability test can't pass until it has seen its whole window.
-- Candidates are ranked by mean wait, and a tie goes to the one that's listed first.
-- A mean wait is rounded to the nearest hundredth of a second, or down if it has `>`. The ranking uses the exact means.
-- The confidence bound under the recommendation allows for how many candidates were tried. It's rounded up, and has at least two significant digits, so it never reads as zero.
+- Candidates are ranked by overall mean, which is the mean of the rooms' exact mean waits, weighted by share. A tie goes to the one that's listed first.
+- A mean wait is rounded to the nearest hundredth of a second, or down if it has `>`. The ranking uses the exact means. An overall mean has `>` only if a mark was missed in a working room.
+- The confidence bound under the recommendation allows for how many candidates were tried, and is the same however many rooms there are. It's rounded up, and has at least two significant digits, so it never reads as zero.
+- A share is written in digits alone, with no sign or point. `--room lab:` has an empty item, and is refused.
+- Rooms are checked in the same way for `--trace`, so shares that are all 0 are refused there too.
 - A reading halfway between two steps rounds away from zero.
 - The pan's moving mass is half the capacity, and the coil can lift 1.2 times the capacity. The disturbances' defaults don't scale with `--capacity` or `--step`.
 - Near 10¹⁵ steps, as with `--capacity 1000kg --step 0.001ug`, float error in a filter can itself cause a false approval.
