@@ -1,5 +1,9 @@
-// Benches for the tests to share.
+// Benches, studies and candidates for the tests to share.
+import ./display { Candidate }
+import ./filter { Filter }
 import ./pan { Design }
+import ./stability { Test }
+import ./study { Study }
 import ./units { Mass, Span }
 import ./weighing { Bench, Room }
 
@@ -18,3 +22,25 @@ pub fn bench_in(room: Room, seed: Int = 1) -> Bench {
   design = Design { capacity: mass("200g"), servo_hz: 6.0, servo_damping: 0.8 }
   Bench { design, room, duration: Span { ticks: 120 }, seed }
 }
+
+pub fn candidate(filter_text: Str, test_text: Str) -> Candidate {
+  Candidate {
+    filter: Filter.read(filter_text) else panic("not a filter"),
+    stability: Test.read(test_text) else panic("not a test"),
+  }
+}
+
+pub fn study_in(room: Room, candidates: [Candidate], seed: Int = 1) -> Study {
+  Study {
+    bench: bench_in(room, seed),
+    weighings: 10,
+    step: mass("0.1mg"),
+    tolerance: mass("0.2mg"),
+    candidates,
+  }
+}
+
+pub fn reckless() -> Candidate { candidate("lowpass:250ms:1", "band:50ms:1000") }
+pub fn brisk() -> Candidate { candidate("mean:250ms:2", "band:500ms:1") }
+pub fn careful() -> Candidate { candidate("mean:1s:2", "band:1s:1") }
+pub fn endless() -> Candidate { candidate("mean:1s:2", "band:10s:1") }

@@ -3,6 +3,7 @@ import cli
 import io
 import ./options { Options }
 import ./report
+import ./survey { Survey }
 import ./trace
 
 // Returns `exit_code`, unless the text couldn't be written.
@@ -27,7 +28,7 @@ fn main() -> u8 {
       if asked.trace is some(number) {
         text == trace.trace_text(asked.study(), number) and exit_code == 0
       } else {
-        compared = asked.study().compare()
+        compared = Survey.plain(asked.study()).compare()
         text == report.comparison_text(asked.study(), compared)
           and exit_code == if compared.recommended is none { 1 } else { 0 }
       }
@@ -38,9 +39,6 @@ fn main() -> u8 {
   study = chosen.study()
   if chosen.trace is some(number) { return finish(trace.trace_text(study, number), 0) }
 
-  comparison = study.compare()
-  finish(
-    report.comparison_text(study, comparison),
-    if comparison.recommended is none { 1 } else { 0 },
-  )
+  outcome = Survey.plain(study).compare()
+  finish(report.comparison_text(study, outcome), if outcome.recommended is none { 1 } else { 0 })
 }

@@ -4,18 +4,20 @@ import unicode { Align }
 import ./display { Candidate, grams }
 import ./judge { FalseApproval }
 import ./study { Comparison, Score, Study, Trial }
+import ./survey { Outcome, Standing }
 import ./units { exact_grams, seconds }
 import ./weighing { Bench }
 
-pub fn comparison_text(study: Study, comparison: Comparison) -> Text {
-  claim result.contains(false_approvals(study, comparison))
-  claim result.ends_with(recommendation(study, comparison))
+pub fn comparison_text(study: Study, outcome: Outcome) -> Text {
+  claim result.contains(false_approvals(study, outcome.findings[0].comparison))
+  claim result.ends_with(recommendation(study, outcome))
 
+  comparison = outcome.findings[0].comparison
   sections = [
     settings(study),
     false_approvals(study, comparison),
     waiting_times(study, comparison),
-    recommendation(study, comparison),
+    recommendation(study, outcome),
   ]
 
   sections.join("\n")
@@ -138,13 +140,20 @@ fn waiting_times(study: Study, comparison: Comparison) -> Text {
 // The first weighing is never an overload, so this is at least 1.
 fn timed_weighings(score: Score) -> Int { score.waits.size + score.unsettled }
 
+fn mean_wait(score: Score) -> Text {
+  mean_text(score.total_wait, timed_weighings(score), is_bound: score.unsettled > 0)
+}
+
+fn overall_mean(standing: Standing) -> Text {
+  mean_text(standing.weighted_wait, standing.weighted_count, is_bound: standing.unsettled > 0)
+}
+
 // If a weighing ended without a mark, the real mean is longer than this, which ">" shows. It's then
 // rounded down, so that it still holds as it's printed.
-fn mean_wait(score: Score) -> Text {
-  is_bound = score.unsettled > 0
+fn mean_text(total_ticks: Int, count: Int, is_bound: Bool) -> Text {
   rounding: Round = if is_bound { :floor } else { :half_even }
-  hundredths = score.total_wait.mul_div(units.tick_ms, 10 * timed_weighings(score), rounding)
-    else panic("no weighing was timed")
+  hundredths =
+    total_ticks.mul_div(units.tick_ms, 10 * count, rounding) else panic("no weighing was timed")
   "{if is_bound { ">" } else { "" }}{decimal.text(hundredths, 2)}"
 }
 
@@ -158,23 +167,26 @@ fn percentile_wait(study: Study, score: Score, percent: Int) -> Text {
   }
 }
 
-fn recommendation(study: Study, comparison: Comparison) -> Text {
-  claim if comparison.recommended is some(at) {
+fn recommendation(study: Study, outcome: Outcome) -> Text {
+  claim if outcome.recommended is some(at) {
     chosen = study.candidates[at]
     result.starts_with("Recommended: --filter {chosen.filter} --test {chosen.stability}\n")
   } else {
     result.starts_with("Recommended: none.")
   }
 
-  best = comparison.recommended
+  best = outcome.recommended
     else return "Recommended: none. Every candidate approved a wrong reading or left a weighing without the mark.\n"
 
   candidate = study.candidates[best]
-  score = comparison.scores[best]
+  standing = outcome.standings[best]
+
+  // The rooms share their weighings, so the bound counts those of just one.
+  risk = unseen_percent(study, outcome.findings[0].comparison.scores[best])
   """
     Recommended: --filter {candidate.filter} --test {candidate.stability}
-    It marked {score.waits.size} of {timed_weighings(score)} weighings, with a mean wait of {mean_wait(score)} s and no false approval.
-    It could still be wrong in up to {upper_bound_text(unseen_percent(study, score))}% of weighings that last {study.bench.duration} (95% confidence). More --weighings narrow that.
+    It marked {standing.marked} of {standing.marked + standing.unsettled} weighings, with a mean wait of {overall_mean(standing)} s and no false approval.
+    It could still be wrong in up to {upper_bound_text(risk)}% of weighings that last {study.bench.duration} (95% confidence). More --weighings narrow that.
 
     """
 }

@@ -1,4 +1,4 @@
-// Runs every candidate on the same weighings, scores them and recommends one.
+// Runs every candidate on the same weighings in one room, and scores them.
 import parallel
 import ./display { Candidate, Display, Step }
 import ./judge { Verdict, approves_wrongly }
@@ -26,9 +26,8 @@ pub data Score {
   false_approvals: Int,
 }
 
-// The trials are in order from weighing 1. The scores are in the order of the candidates, and
-// `recommended` is a position in that order.
-pub data Comparison { trials: List<Trial>, scores: List<Score>, recommended: Int? }
+// The trials are in order from weighing 1. The scores are in the order of the candidates.
+pub data Comparison { trials: List<Trial>, scores: List<Score> }
 
 pub fn Study.record(self, number: Int) -> Weighing { weighing.simulate(@bench, number) }
 
@@ -171,55 +170,28 @@ fn score(trials: [Trial], at: Int, duration_ticks: Int) -> Score {
   Score { waits, unsettled, total_wait, false_approvals }
 }
 
-// The trials can't say how long a missing mark would have taken, or whether it would have been
-// right.
-fn Score.is_eligible(self) -> Bool { @false_approvals == 0 and @unsettled == 0 }
-
-// Returns the position of the eligible candidate that waits least. A tie goes to the earlier one.
-fn recommend(scores: [Score]) -> Int? {
-  claim (result is none)
-    == every each_score in scores { each_score.false_approvals != 0 or each_score.unsettled != 0 }
-
-  claim if result is some(best) {
-    0 <= best < scores.size and scores[best].false_approvals == 0 and scores[best].unsettled == 0
-  }
-
-  claim if result is some(best) {
-    every other in scores {
-      if other.false_approvals == 0 and other.unsettled == 0 {
-        scores[best].total_wait <= other.total_wait
-      }
-    }
-  }
-
-  claim if result is some(best) {
-    every earlier in scores[..best] {
-      if earlier.false_approvals == 0 and earlier.unsettled == 0 {
-        scores[best].total_wait < earlier.total_wait
-      }
-    }
-  }
-
-  var best: Int? = none
-  for at, contender in scores {
-    if not contender.is_eligible() { continue }
-    if best is some(leader) and scores[leader].total_wait <= contender.total_wait { continue }
-    best = at
-  }
-
-  best
-}
-
-// The candidate showed the mark in every weighing that isn't an overload, and never on a wrong
-// weight.
-spec fn qualifies(study: Study, candidate: Candidate) -> Bool {
-  is_clean = every index in 0..study.weighings {
+// The candidate didn't mark a wrong weight at any moment of any weighing.
+pub spec fn is_always_right(study: Study, candidate: Candidate) -> Bool {
+  every index in 0..study.weighings {
     is_never_wrong(study, candidate, weighing.simulate(study.bench, index + 1))
   }
+}
 
-  is_clean and every index in 0..study.weighings {
+// The candidate showed the mark in every weighing that isn't an overload.
+pub spec fn marks_every_weighing(study: Study, candidate: Candidate) -> Bool {
+  every index in 0..study.weighings {
     recorded = weighing.simulate(study.bench, index + 1)
     recorded.sample.kind is :overload or first_mark(study, candidate, recorded) is not none
+  }
+}
+
+// Nobody was left waiting for the candidate: it showed the mark unless the pan was really
+// overloaded.
+pub spec fn leaves_nobody_waiting(study: Study, candidate: Candidate) -> Bool {
+  every index in 0..study.weighings {
+    recorded = weighing.simulate(study.bench, index + 1)
+    first_mark(study, candidate, recorded) is not none
+      or every load in recorded.true_loads { load > study.bench.design.capacity.nanograms }
   }
 }
 
@@ -229,7 +201,8 @@ fn Study.score_candidate(self, trials: [Trial], at: Int) -> Score {
   proved require every index, trial in trials { sums_up(trial, self, at, index + 1) }
   claim result == score(trials, at, @bench.duration.ticks)
   claim result.total_wait == total_wait(trials, at, @bench.duration.ticks)
-  claim (result.false_approvals == 0 and result.unsettled == 0) == qualifies(self, @candidates[at])
+  claim (result.false_approvals == 0) == is_always_right(self, @candidates[at])
+  claim (result.unsettled == 0) == marks_every_weighing(self, @candidates[at])
 
   score(trials, at, @bench.duration.ticks)
 }
@@ -240,22 +213,6 @@ pub fn Study.compare(self) -> Comparison uses nothing {
   claim every index, trial in result.trials {
     every at, candidate in @candidates {
       trial.verdicts[at] == @verdict(candidate, weighing.simulate(@bench, index + 1))
-    }
-  }
-
-  // The recommended candidate didn't mark a wrong weight at any moment of any weighing.
-  claim if result.recommended is some(best) {
-    every index in 0..@weighings {
-      is_never_wrong(self, @candidates[best], weighing.simulate(@bench, index + 1))
-    }
-  }
-
-  // Nobody was left waiting for it: it showed the mark unless the pan was really overloaded.
-  claim if result.recommended is some(best) {
-    every index in 0..@weighings {
-      recorded = weighing.simulate(@bench, index + 1)
-      first_mark(self, @candidates[best], recorded) is not none
-        or every load in recorded.true_loads { load > @bench.design.capacity.nanograms }
     }
   }
 
@@ -279,22 +236,17 @@ pub fn Study.compare(self) -> Comparison uses nothing {
       == result.trials.count(trial => trial.sample.kind is not :overload)
   }
 
-  // If any candidate qualifies, the quickest of them is recommended, and the first in a tie.
-  claim if result.recommended is some(best) { qualifies(self, @candidates[best]) }
-  claim every at, rival in @candidates {
-    if qualifies(self, rival) {
-      result.recommended is some(best)
-        and (result.scores[best].total_wait, best) <= (result.scores[at].total_wait, at)
-    }
+  // A score is clean only if the candidate's displays were.
+  claim every at, each_score in result.scores {
+    (each_score.false_approvals == 0) == is_always_right(self, @candidates[at])
+      and (each_score.unsettled == 0) == marks_every_weighing(self, @candidates[at])
+  }
+
+  claim every at, each_score in result.scores {
+    if each_score.unsettled == 0 { leaves_nobody_waiting(self, @candidates[at]) }
   }
 
   trials = parallel.filled_by(@weighings, index => @run_trial(index + 1))
   scores = List.filled_by(@candidates.size, at => @score_candidate(trials, at))
-  prove every at, each_score in scores {
-    (each_score.false_approvals == 0 and each_score.unsettled == 0)
-      == qualifies(self, @candidates[at])
-  }
-
-  recommended = recommend(scores)
-  Comparison { trials, scores, recommended }
+  Comparison { trials, scores }
 }

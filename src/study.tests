@@ -1,54 +1,33 @@
-import ./benches { bench_in, lively_room, mass, still_room }
-import ./filter { Filter }
-import ./stability { Test }
+import ./benches { brisk, candidate, careful, endless, lively_room, reckless, still_room, study_in }
+import ./survey { Finding, Site, Survey }
 import ./units { Span }
-import ./weighing { Room }
 
-fn candidate(filter_text: Str, test_text: Str) -> Candidate {
-  Candidate {
-    filter: Filter.read(filter_text) else panic("not a filter"),
-    stability: Test.read(test_text) else panic("not a test"),
-  }
-}
-
-fn study_in(room: Room, candidates: [Candidate], seed: Int = 1) -> Study {
-  Study {
-    bench: bench_in(room, seed),
-    weighings: 10,
-    step: mass("0.1mg"),
-    tolerance: mass("0.2mg"),
-    candidates,
-  }
-}
-
-fn reckless() -> Candidate { candidate("lowpass:250ms:1", "band:50ms:1000") }
-fn brisk() -> Candidate { candidate("mean:250ms:2", "band:500ms:1") }
-fn careful() -> Candidate { candidate("mean:1s:2", "band:1s:1") }
-fn endless() -> Candidate { candidate("mean:1s:2", "band:10s:1") }
+fn recommended(study: Study) -> Int? { Survey.plain(study).compare().recommended }
 
 test "the quickest candidate loses if it's ever wrong" {
-  comparison = study_in(still_room(), [reckless(), careful(), brisk()]).compare()
+  study = study_in(still_room(), [reckless(), careful(), brisk()])
+  comparison = study.compare()
   expect comparison.scores[0].total_wait < comparison.scores[1].total_wait
   expect comparison.scores.map(each_score => each_score.false_approvals > 0) == [true, false, false]
-  expect comparison.recommended == 2
+  expect recommended(study) == 2
 }
 
 test "a candidate that never shows the mark isn't recommended" {
-  comparison = study_in(still_room(), [endless(), reckless()]).compare()
-  expect comparison.scores[0]
+  study = study_in(still_room(), [endless(), reckless()])
+  expect study.compare().scores[0]
     == Score { waits: [], unsettled: 9, total_wait: 9 * 120, false_approvals: 0 }
-  expect comparison.recommended is none
+  expect recommended(study) is none
 }
 
 test "a tie goes to the earlier candidate" {
-  expect study_in(still_room(), [careful(), brisk(), brisk()]).compare().recommended == 1
+  expect recommended(study_in(still_room(), [careful(), brisk(), brisk()])) == 1
 }
 
 test "of the candidates that qualify, the quickest wins wherever it's listed" {
   var candidates: List<Candidate> = [careful(), endless(), reckless()]
   at = each(0..=3)
   candidates.insert(at, brisk())
-  expect study_in(still_room(), candidates).compare().recommended == at
+  expect recommended(study_in(still_room(), candidates)) == at
 }
 
 test "giving up on weighings doesn't make a candidate look quick" {
@@ -61,7 +40,9 @@ test "giving up on weighings doesn't make a candidate look quick" {
   scores = [score([quitter, easy], 0, 100), score([quitter, easy], 1, 100)]
   expect scores[0] == Score { waits: [10], unsettled: 1, total_wait: 110, false_approvals: 0 }
   expect scores[1] == Score { waits: [20, 30], unsettled: 0, total_wait: 50, false_approvals: 0 }
-  expect recommend(scores) == 1
+  site = Site { name: "", share: 1, room: still_room() }
+  findings = [Finding { site, comparison: Comparison { trials: [], scores } }]
+  expect survey.recommend([0, 1].map(at => survey.standing(findings, at))) == 1
 }
 
 fn settled(first_stable_tick: Int?) -> Verdict {
@@ -78,8 +59,9 @@ test "the recommended candidate's waits are the ones that a longer watch finds" 
   room = each(still_room(), lively_room())
   long = study_in(room, [brisk(), careful()], seed)
   short = Study { ..long, bench: Bench { ..long.bench, duration: Span { ticks } } }
-  comparison = short.compare()
-  best = comparison.recommended else return
+  outcome = Survey.plain(short).compare()
+  best = outcome.recommended else return
+  comparison = outcome.findings[0].comparison
   longer = long.compare().scores[best]
   expect comparison.scores[best].waits == longer.waits
   expect comparison.scores[best].total_wait == longer.total_wait

@@ -1,0 +1,136 @@
+// Runs the same study in each room, and recommends one candidate for all of them.
+import ./display { Candidate }
+import ./study {
+  Comparison, Score, Study, is_always_right, leaves_nobody_waiting, marks_every_weighing,
+}
+import ./weighing { Bench, Room }
+
+// How much of the work is done in a room.
+pub type Share = Int where 0 <= it <= 1000
+
+// A room that the balance may stand in.
+pub data Site { name: Text, share: Share, room: Room }
+
+// Each site gets the base study, with its own room in place of that study's.
+pub data Survey { base: Study, sites: List<Site> }
+
+pub data Finding { site: Site, comparison: Comparison }
+
+// How a candidate did over all the sites. Its overall mean is weighted_wait / weighted_count.
+pub data Standing {
+  marked: Int = 0,          // weighings in working rooms that got the mark
+  unsettled: Int = 0,       // and those that didn't, leaving out overloads
+  weighted_wait: Int = 0,   // each room's total wait, times its share
+  weighted_count: Int = 0,  // each room's number of timed weighings, times its share
+  ruled_out_in: List<Text> = [],
+}
+
+// The findings are in the order of the sites. The standings are in the order of the candidates, and
+// `recommended` is a position in that order.
+pub data Outcome { findings: List<Finding>, standings: List<Standing>, recommended: Int? }
+
+// A plain run has just the study's own room, where all of the work is done.
+pub fn Survey.plain(take base: Study) -> Survey {
+  sites: List<Site> = [Site { name: "", share: 1, room: base.bench.room }]
+  Survey { base, sites }
+}
+
+pub fn Survey.study_at(self, site: Site) -> Study {
+  Study { ..@base, bench: Bench { ..@base.bench, room: site.room } }
+}
+
+fn Site.is_working(self) -> Bool { @share > 0 }
+
+// The trials can't say how long a missing mark would have taken, or whether it would have been
+// right. But where no work is done, a balance may fairly hold the mark back.
+fn Site.rules_out(self, score: Score) -> Bool {
+  score.false_approvals != 0 or (@is_working() and score.unsettled != 0)
+}
+
+// Adds up the scores of the candidate at this position.
+pub fn standing(findings: [Finding], at: Int) -> Standing {
+  var total = Standing {}
+  for finding in findings {
+    site = finding.site
+    score = finding.comparison.scores[at]
+    if site.rules_out(score) { total.ruled_out_in.push(site.name) }
+    if not site.is_working() { continue }
+    total.marked += score.waits.size
+    total.unsettled += score.unsettled
+    total.weighted_wait += site.share * score.total_wait
+    total.weighted_count += site.share * (score.waits.size + score.unsettled)
+  }
+
+  total
+}
+
+// Returns the position of the candidate that waits least, of those that no room ruled out. A tie
+// goes to the earlier one.
+pub fn recommend(standings: [Standing]) -> Int? {
+  claim (result is none) == every other in standings { not other.ruled_out_in.is_empty() }
+  claim if result is some(best) {
+    0 <= best < standings.size and standings[best].ruled_out_in.is_empty()
+  }
+
+  claim if result is some(best) {
+    every other in standings {
+      if other.ruled_out_in.is_empty() { standings[best].weighted_wait <= other.weighted_wait }
+    }
+  }
+
+  claim if result is some(best) {
+    every earlier in standings[..best] {
+      if earlier.ruled_out_in.is_empty() { standings[best].weighted_wait < earlier.weighted_wait }
+    }
+  }
+
+  var best: Int? = none
+  for at, contender in standings {
+    if not contender.ruled_out_in.is_empty() { continue }
+    if best is some(leader) and standings[leader].weighted_wait <= contender.weighted_wait {
+      continue
+    }
+
+    best = at
+  }
+
+  best
+}
+
+// The candidate never marked a wrong weight in any room, and marked every weighing in a working
+// room that wasn't an overload.
+spec fn qualifies(survey: Survey, candidate: Candidate) -> Bool {
+  every site in survey.sites {
+    is_always_right(survey.study_at(site), candidate)
+      and (site.share == 0 or marks_every_weighing(survey.study_at(site), candidate))
+  }
+}
+
+pub fn Survey.compare(self) -> Outcome uses nothing {
+  // The recommended candidate was never wrong anywhere, and left nobody waiting where work is done.
+  claim if result.recommended is some(best) {
+    every site in @sites { is_always_right(@study_at(site), @base.candidates[best]) }
+  }
+
+  claim if result.recommended is some(best) {
+    every site in @sites {
+      if site.share > 0 {
+        leaves_nobody_waiting(@study_at(site), @base.candidates[best])
+      }
+    }
+  }
+
+  // If any candidate qualifies, the quickest of them is recommended, and the first in a tie.
+  claim if result.recommended is some(best) { qualifies(self, @base.candidates[best]) }
+  claim every at, rival in @base.candidates {
+    if qualifies(self, rival) {
+      result.recommended is some(best)
+        and (result.standings[best].weighted_wait, best) <= (result.standings[at].weighted_wait, at)
+    }
+  }
+
+  findings = @sites.map(site => Finding { site, comparison: @study_at(site).compare() })
+  standings = List.filled_by(@base.candidates.size, at => standing(findings, at))
+  recommended = recommend(standings)
+  Outcome { findings, standings, recommended }
+}
