@@ -1,9 +1,8 @@
-// The command: reads the options, runs the study and prints the report or a trace.
+// The command: reads the options, runs the survey and prints the report or a trace.
 import cli
 import io
 import ./options { Options }
 import ./report
-import ./survey { Survey }
 import ./trace
 
 // Returns `exit_code`, unless the text couldn't be written.
@@ -22,23 +21,23 @@ fn finish(text: Str, exit_code: u8) -> u8 {
 }
 
 fn main() -> u8 {
-  // What's printed is the report on the study that the options describe, or the trace of it.
+  // What's printed is the report on the survey that the options describe, or the trace of it.
   claim before finish(text, exit_code) {
     any cli.read<Options>(_, _, _, _, _) returned asked {
       if asked.trace is some(number) {
         text == trace.trace_text(asked.study(), number) and exit_code == 0
       } else {
-        compared = Survey.plain(asked.study()).compare()
-        text == report.comparison_text(asked.study(), compared)
+        compared = asked.survey().compare()
+        text == report.comparison_text(asked.survey(), compared)
           and exit_code == if compared.recommended is none { 1 } else { 0 }
       }
     }
   }
 
   chosen = cli.read<Options>("settle") catch e { return cli.report(e) }
-  study = chosen.study()
-  if chosen.trace is some(number) { return finish(trace.trace_text(study, number), 0) }
+  survey = chosen.survey()
+  if chosen.trace is some(number) { return finish(trace.trace_text(survey.base, number), 0) }
 
-  outcome = Survey.plain(study).compare()
-  finish(report.comparison_text(study, outcome), if outcome.recommended is none { 1 } else { 0 })
+  outcome = survey.compare()
+  finish(report.comparison_text(survey, outcome), if outcome.recommended is none { 1 } else { 0 })
 }

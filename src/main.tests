@@ -435,3 +435,217 @@ test "the report agrees with an audit of each candidate's traces" with scenarios
     expect result.exit_code == if best is none { 1 } else { 0 }
   })
 }
+
+test "a room with no share rules out by a false approval, and not by a missing mark"
+    with scenarios {
+  options = "-n 20 -f mean:0.5s:3 -t band:1s:1 -t band:2s:1"
+  rooms = "--room lab:vibration=20,draft=0.005mg,share=3 --room bench --room solvent:evaporation=0.5mg,share=0"
+  expected = """
+    Balance: 220g in steps of 0.1mg, servo 6 Hz, damping 0.8
+    Room:    lab, share 3: vibration 20 um/s^2, draft 0.005mg, noise 0.1mg, evaporation up to 0.1mg/s
+    Room:    bench, share 1: vibration 60 um/s^2, draft 0.02mg, noise 0.1mg, evaporation up to 0.1mg/s
+    Room:    solvent, share 0: vibration 60 um/s^2, draft 0.02mg, noise 0.1mg, evaporation up to 0.5mg/s
+    Trials:  20 weighings of 12s from seed 1, with a tolerance of 0.2mg
+
+    False approvals, each with its worst reading:
+    room     filter       test       weighing  sample       from s  to s  shown g        true g   error mg
+    solvent  mean:0.5s:3  band:1s:1         3  evaporating    4.00  4.25  14.3079  14.307651038  +0.248962
+    solvent  mean:0.5s:3  band:1s:1         3  evaporating    4.60  4.65  14.3078  14.307583043  +0.216957
+    solvent  mean:0.5s:3  band:1s:1         3  evaporating    6.35  6.40  14.3075  14.307285562  +0.214438
+    solvent  mean:0.5s:3  band:1s:1        19  evaporating    7.45  7.50  53.6129  53.612686493  +0.213507
+    solvent  mean:0.5s:3  band:1s:1        19  evaporating    9.75  9.80  53.6125  53.612284819  +0.215181
+
+    Seconds until the stable mark, leaving out overloads:
+    room     filter       test        mean  median     95%  longest  no mark  false
+    lab      mean:0.5s:3  band:1s:1   2.81    2.80    2.95     2.95        0      0
+    lab      mean:0.5s:3  band:2s:1   3.81    3.80    3.95     3.95        0      0
+    bench    mean:0.5s:3  band:1s:1   2.82    2.80    2.95     2.95        0      0
+    bench    mean:0.5s:3  band:2s:1   3.84    3.85    4.10     4.10        0      0
+    solvent  mean:0.5s:3  band:1s:1  >3.37    2.85  >12.00   >12.00        1      5
+    solvent  mean:0.5s:3  band:2s:1  >5.33    3.90  >12.00   >12.00        3      0
+
+    Over all rooms, weighted by share:
+    filter       test       mean  ruled out in
+    mean:0.5s:3  band:1s:1  2.81  solvent
+    mean:0.5s:3  band:2s:1  3.82  -
+
+    Recommended: --filter mean:0.5s:3 --test band:2s:1
+    It marked 36 of 36 weighings in working rooms, with a mean wait of 3.82 s and no false approval in any room.
+    It could still be wrong in up to 18.54% of weighings that last 12s (95% confidence). More --weighings narrow that.
+
+    """
+  with_tool(() => {
+    expect run_command("{options} {rooms}") == CommandResult { stdout: expected }
+  })
+}
+
+test "a working room rules out by a missing mark" with scenarios {
+  options = "-n 20 -f mean:0.5s:3 -t band:1s:1 -t band:2s:1"
+  rooms =
+    "--room lab:vibration=20,draft=0.005mg,share=3 --room bench --room solvent:evaporation=0.5mg"
+  expected = """
+    Balance: 220g in steps of 0.1mg, servo 6 Hz, damping 0.8
+    Room:    lab, share 3: vibration 20 um/s^2, draft 0.005mg, noise 0.1mg, evaporation up to 0.1mg/s
+    Room:    bench, share 1: vibration 60 um/s^2, draft 0.02mg, noise 0.1mg, evaporation up to 0.1mg/s
+    Room:    solvent, share 1: vibration 60 um/s^2, draft 0.02mg, noise 0.1mg, evaporation up to 0.5mg/s
+    Trials:  20 weighings of 12s from seed 1, with a tolerance of 0.2mg
+
+    False approvals, each with its worst reading:
+    room     filter       test       weighing  sample       from s  to s  shown g        true g   error mg
+    solvent  mean:0.5s:3  band:1s:1         3  evaporating    4.00  4.25  14.3079  14.307651038  +0.248962
+    solvent  mean:0.5s:3  band:1s:1         3  evaporating    4.60  4.65  14.3078  14.307583043  +0.216957
+    solvent  mean:0.5s:3  band:1s:1         3  evaporating    6.35  6.40  14.3075  14.307285562  +0.214438
+    solvent  mean:0.5s:3  band:1s:1        19  evaporating    7.45  7.50  53.6129  53.612686493  +0.213507
+    solvent  mean:0.5s:3  band:1s:1        19  evaporating    9.75  9.80  53.6125  53.612284819  +0.215181
+
+    Seconds until the stable mark, leaving out overloads:
+    room     filter       test        mean  median     95%  longest  no mark  false
+    lab      mean:0.5s:3  band:1s:1   2.81    2.80    2.95     2.95        0      0
+    lab      mean:0.5s:3  band:2s:1   3.81    3.80    3.95     3.95        0      0
+    bench    mean:0.5s:3  band:1s:1   2.82    2.80    2.95     2.95        0      0
+    bench    mean:0.5s:3  band:2s:1   3.84    3.85    4.10     4.10        0      0
+    solvent  mean:0.5s:3  band:1s:1  >3.37    2.85  >12.00   >12.00        1      5
+    solvent  mean:0.5s:3  band:2s:1  >5.33    3.90  >12.00   >12.00        3      0
+
+    Over all rooms, weighted by share:
+    filter       test        mean  ruled out in
+    mean:0.5s:3  band:1s:1  >2.92  solvent
+    mean:0.5s:3  band:2s:1  >4.12  solvent
+
+    Recommended: none. Every candidate approved a wrong reading or left a weighing without the mark.
+
+    """
+  with_tool(() => {
+    expect run_command("{options} {rooms}") == CommandResult { exit_code: 1, stdout: expected }
+  })
+}
+
+test "a key that's left out has its option's value, even if that comes later" with scenarios {
+  options = "-n 10 --seed 2 -f mean:0.5s:2 -f adaptive:1.5s:50 -t band:1s:1"
+  rooms = "--room lab:vibration=10 --room bench-2 --vibration 35"
+  expected = """
+    Balance: 220g in steps of 0.1mg, servo 6 Hz, damping 0.8
+    Room:    lab, share 1: vibration 10 um/s^2, draft 0.02mg, noise 0.1mg, evaporation up to 0.1mg/s
+    Room:    bench-2, share 1: vibration 35 um/s^2, draft 0.02mg, noise 0.1mg, evaporation up to 0.1mg/s
+    Trials:  10 weighings of 12s from seed 2, with a tolerance of 0.2mg
+
+    False approvals: none
+
+    Seconds until the stable mark, leaving out overloads:
+    room     filter            test       mean  median   95%  longest  no mark  false
+    lab      mean:0.5s:2       band:1s:1  2.41    2.45  2.65     2.65        0      0
+    lab      adaptive:1.5s:50  band:1s:1  2.31    2.20  3.10     3.10        0      0
+    bench-2  mean:0.5s:2       band:1s:1  2.48    2.45  3.35     3.35        0      0
+    bench-2  adaptive:1.5s:50  band:1s:1  2.67    2.50  4.30     4.30        0      0
+
+    Over all rooms, weighted by share:
+    filter            test       mean  ruled out in
+    mean:0.5s:2       band:1s:1  2.44  -
+    adaptive:1.5s:50  band:1s:1  2.49  -
+
+    Recommended: --filter mean:0.5s:2 --test band:1s:1
+    It marked 18 of 18 weighings in working rooms, with a mean wait of 2.44 s and no false approval in any room.
+    It could still be wrong in up to 33.63% of weighings that last 12s (95% confidence). More --weighings narrow that.
+
+    """
+  with_tool(() => {
+    expect run_command("{options} {rooms}") == CommandResult { stdout: expected }
+  })
+}
+
+test "a larger share changes the winner" with scenarios {
+  options = "-n 10 --seed 2 -f mean:0.5s:2 -f adaptive:1.5s:50 -t band:1s:1"
+  rooms = "--room lab:share=9,vibration=10 --room bench-2 --vibration 35"
+  expected = """
+    Balance: 220g in steps of 0.1mg, servo 6 Hz, damping 0.8
+    Room:    lab, share 9: vibration 10 um/s^2, draft 0.02mg, noise 0.1mg, evaporation up to 0.1mg/s
+    Room:    bench-2, share 1: vibration 35 um/s^2, draft 0.02mg, noise 0.1mg, evaporation up to 0.1mg/s
+    Trials:  10 weighings of 12s from seed 2, with a tolerance of 0.2mg
+
+    False approvals: none
+
+    Seconds until the stable mark, leaving out overloads:
+    room     filter            test       mean  median   95%  longest  no mark  false
+    lab      mean:0.5s:2       band:1s:1  2.41    2.45  2.65     2.65        0      0
+    lab      adaptive:1.5s:50  band:1s:1  2.31    2.20  3.10     3.10        0      0
+    bench-2  mean:0.5s:2       band:1s:1  2.48    2.45  3.35     3.35        0      0
+    bench-2  adaptive:1.5s:50  band:1s:1  2.67    2.50  4.30     4.30        0      0
+
+    Over all rooms, weighted by share:
+    filter            test       mean  ruled out in
+    mean:0.5s:2       band:1s:1  2.41  -
+    adaptive:1.5s:50  band:1s:1  2.34  -
+
+    Recommended: --filter adaptive:1.5s:50 --test band:1s:1
+    It marked 18 of 18 weighings in working rooms, with a mean wait of 2.34 s and no false approval in any room.
+    It could still be wrong in up to 33.63% of weighings that last 12s (95% confidence). More --weighings narrow that.
+
+    """
+  with_tool(() => {
+    expect run_command("{options} {rooms}") == CommandResult { stdout: expected }
+  })
+}
+
+test "every room that ruled a candidate out is named, in order" with scenarios {
+  options = "-n 30 -f mean:0.5s:3 -t band:0.5s:1 -t band:1s:1 -t band:2s:1"
+  rooms = "--room floor:vibration=600,share=0 --room bench:share=1000"
+  expected = """
+    Balance: 220g in steps of 0.1mg, servo 6 Hz, damping 0.8
+    Room:    floor, share 0: vibration 600 um/s^2, draft 0.02mg, noise 0.1mg, evaporation up to 0.1mg/s
+    Room:    bench, share 1000: vibration 60 um/s^2, draft 0.02mg, noise 0.1mg, evaporation up to 0.1mg/s
+    Trials:  30 weighings of 12s from seed 1, with a tolerance of 0.2mg
+
+    False approvals, each with its worst reading:
+    room   filter       test         weighing  sample       from s   to s  shown g        true g   error mg
+    floor  mean:0.5s:3  band:0.5s:1        23  evaporating    4.30   4.45  93.0336  93.033381935  +0.218065
+    floor  mean:0.5s:3  band:0.5s:1        23  evaporating    6.45   6.80  93.0334  93.033166048  +0.233952
+    floor  mean:0.5s:3  band:0.5s:1        23  evaporating    8.65   9.05  93.0332  93.032959347  +0.240653
+    floor  mean:0.5s:3  band:0.5s:1        23  evaporating   11.05  11.35  93.0330  93.032748053  +0.251947
+    floor  mean:0.5s:3  band:0.5s:1        26  evaporating    2.25   2.40   3.9598   3.959581790  +0.218210
+    floor  mean:0.5s:3  band:1s:1          23  evaporating    4.45   4.45  93.0336  93.033381935  +0.218065
+    bench  mean:0.5s:3  band:0.5s:1        26  evaporating    2.25   2.45   3.9598   3.959577194  +0.222806
+
+    Seconds until the stable mark, leaving out overloads:
+    room   filter       test          mean  median     95%  longest  no mark  false
+    floor  mean:0.5s:3  band:0.5s:1  >3.02    2.35  >12.00   >12.00        2      5
+    floor  mean:0.5s:3  band:1s:1    >3.57    2.85  >12.00   >12.00        2      1
+    floor  mean:0.5s:3  band:2s:1    >5.15    3.90  >12.00   >12.00        3      0
+    bench  mean:0.5s:3  band:0.5s:1   2.30    2.30    2.45     2.45        0      1
+    bench  mean:0.5s:3  band:1s:1     2.81    2.80    2.95     2.95        0      0
+    bench  mean:0.5s:3  band:2s:1     3.94    3.85    4.25     6.45        0      0
+
+    Over all rooms, weighted by share:
+    filter       test         mean  ruled out in
+    mean:0.5s:3  band:0.5s:1  2.30  floor,bench
+    mean:0.5s:3  band:1s:1    2.81  floor
+    mean:0.5s:3  band:2s:1    3.94  -
+
+    Recommended: --filter mean:0.5s:3 --test band:2s:1
+    It marked 27 of 27 weighings in working rooms, with a mean wait of 3.94 s and no false approval in any room.
+    It could still be wrong in up to 14.08% of weighings that last 12s (95% confidence). More --weighings narrow that.
+
+    """
+  with_tool(() => {
+    expect run_command("{options} {rooms}") == CommandResult { stdout: expected }
+  })
+}
+
+test "rooms that don't go together are refused" with scenarios {
+  trace = each("", "--trace 1")
+  with_tool(() => {
+    idle = each("--room floor:vibration=600,share=0 --room solvent:share=0", "--room a:share=0")
+    expect run_command("{trace} {idle}")
+      == refusal("--room: at least one room needs a share above 0")
+    expect run_command("{trace} --room lab --room bench --room lab:noise=0.2mg")
+      == refusal("--room: two rooms have the same name")
+  })
+}
+
+test "a bad room is refused, in a message that names the option" with scenarios {
+  room = each("", "Lab", "-lab", "lab:", "lab:seed=2", "lab:share=1001", "lab:share=1,share=1")
+  with_tool(() => {
+    result = run_command("--room bench --room={room}")
+    expect result.exit_code == 2 and result.stdout == ""
+    expect result.stderr.starts_with("settle: --room must be NAME or NAME:KEY=VALUE,KEY=VALUE. ")
+  })
+}

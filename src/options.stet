@@ -1,16 +1,26 @@
-// The command line, and the study that it describes.
+// The command line, and the survey that it describes.
 import cli
 import ./display { Candidate, Step }
 import ./filter { Filter }
 import ./pan { Capacity, Design, ServoDamping, ServoHz }
+import ./room_option { RoomOption }
 import ./stability { Test }
 import ./study { Count, Study }
+import ./survey { Survey }
 import ./units { Mass, Span }
 import ./weighing { Bench, Room, Vibration }
 
 // Simulates a precision balance, and tries every filter with every stability test on the same
 // seeded weighings. It lists each false approval, and recommends the quickest candidate that had
 // none and showed the mark in every weighing that isn't an overload.
+//
+// Repeat --room to choose one setting for several rooms, as in
+// --room lab:vibration=20,share=3 --room bench --room solvent:evaporation=0.5mg,share=0
+// A name has only a to z, digits and hyphens, and begins with a letter. The keys vibration, draft,
+// noise and evaporation take what those options take, and have those options' values if left out.
+// The key share is how much of the work is done there, from 0 to 1000 (1 by default). Any room
+// rules a candidate out by a false approval, but only one with a share above 0 does by a missing
+// mark. Of the rest, the one with the least mean wait, weighted by share, is recommended.
 pub data Options {
   // a filter to try: mean:TIME:PASSES, lowpass:TIME:PASSES or adaptive:TIME:DIGITS
   filters: List<Filter>,
@@ -28,7 +38,12 @@ pub data Options {
   draft: Mass = mass("0.02mg"),  // the air's RMS force on the pan
   noise: Mass = mass("0.1mg"),  // the RMS electrical noise in one reading
   evaporation: Mass = mass("0.1mg"),  // the most that an evaporating sample loses in a second
+  rooms: Rooms,  // a room to try every candidate in: NAME or NAME:KEY=VALUE,KEY=VALUE
 } where 2 * step.nanograms <= capacity.nanograms, "--capacity must be at least two steps"
+
+pub type Rooms = List<RoomOption>
+  where Set.of(it.map(room => room.name)).size == it.size, "two rooms have the same name",
+    it.is_empty() or it.any(room => room.share != 0), "at least one room needs a share above 0"
 
 pub Options is cli.Cli {
   filters as "-f --filter FILTER"
@@ -45,6 +60,7 @@ pub Options is cli.Cli {
   draft as "--draft MASS"
   noise as "--noise MASS"
   evaporation as "--evaporation MASS"
+  rooms as "--room ROOM"
 }
 
 fn mass(text: Str) -> Mass { Mass.read(text) else panic("a default isn't a mass") }
@@ -103,4 +119,11 @@ pub fn Options.study(self) -> Study {
     tolerance: @tolerance else Mass { nanograms: 2 * @step.nanograms },
     candidates: @candidates(),
   }
+}
+
+pub fn Options.survey(self) -> Survey {
+  base = @study()
+  if @rooms.is_empty() { return Survey.plain(base) }
+  sites = @rooms.map(room => room.site(base.bench.room))
+  Survey { base, sites }
 }

@@ -3,34 +3,47 @@ import decimal
 import unicode { Align }
 import ./display { Candidate, grams }
 import ./judge { FalseApproval }
-import ./study { Comparison, Score, Study, Trial }
-import ./survey { Outcome, Standing }
+import ./study { Score, Study, Trial }
+import ./survey { Finding, Outcome, Site, Standing, Survey }
 import ./units { exact_grams, seconds }
 import ./weighing { Bench }
 
-pub fn comparison_text(study: Study, outcome: Outcome) -> Text {
-  claim result.contains(false_approvals(study, outcome.findings[0].comparison))
-  claim result.ends_with(recommendation(study, outcome))
+pub fn comparison_text(survey: Survey, outcome: Outcome) -> Text {
+  claim result.contains(false_approvals(survey, outcome.findings))
+  claim result.ends_with(recommendation(survey, outcome))
 
-  comparison = outcome.findings[0].comparison
+  waits = waiting_times(survey, outcome.findings)
   sections = [
-    settings(study),
-    false_approvals(study, comparison),
-    waiting_times(study, comparison),
-    recommendation(study, outcome),
+    settings(survey),
+    false_approvals(survey, outcome.findings),
+    if survey.is_plain { waits } else { waits + "\n" + overall(survey.base, outcome.standings) },
+    recommendation(survey, outcome),
   ]
 
   sections.join("\n")
 }
 
-fn settings(study: Study) -> Text {
-  Bench { design, room, duration, seed } = study.bench
+fn settings(survey: Survey) -> Text {
+  study = survey.base
+  Bench { design, duration, seed, .. } = study.bench
   """
     Balance: {design.capacity} in steps of {study.step}, servo {design.servo_hz} Hz, damping {design.servo_damping}
-    Room:    vibration {room.vibration} um/s^2, draft {room.draft}, noise {room.noise}, evaporation up to {room.evaporation}/s
+    {survey.sites.map(site => room_line(survey, site)).join("\n")}
     Trials:  {study.weighings.with_noun("weighing", "weighings")} of {duration} from seed {seed}, with a tolerance of {study.tolerance}
 
     """
+}
+
+fn room_line(survey: Survey, site: Site) -> Text {
+  Site { name, share, room } = site
+  label = if survey.is_plain { "" } else { "{name}, share {share}: " }
+  "Room:    {label}vibration {room.vibration} um/s^2, draft {room.draft}, noise {room.noise}, evaporation up to {room.evaporation}/s"
+}
+
+// Puts the room's column before the others, except in a plain run.
+fn room_first<T>(survey: Survey, take room: T, take others: List<T>) -> List<T> {
+  if not survey.is_plain { others.insert(0, room) }
+  others
 }
 
 // A false approval, with the positions of its candidate and its trial.
@@ -87,54 +100,89 @@ fn approval_row(study: Study, trials: [Trial], occasion: Occasion) -> List<Text>
   ]
 }
 
-fn false_approvals(study: Study, comparison: Comparison) -> Text {
-  // The section ends with a table that has a heading, and then a row for each occasion.
-  spec listed = occasions(study, comparison.trials)
+// Returns one room's rows of the table of false approvals.
+fn approval_rows(survey: Survey, finding: Finding) -> List<List<Text>> {
+  // There's a row for each occasion, and no other.
+  spec listed = occasions(survey.base, finding.comparison.trials)
+  claim result.size == listed.size
+  claim every row, occasion in listed {
+    result[row] == room_first(
+      survey,
+      finding.site.name,
+      approval_row(survey.base, finding.comparison.trials, occasion),
+    )
+  }
+
+  trials = finding.comparison.trials
+  occasions(survey.base, trials).map(
+    occasion => room_first(survey, finding.site.name, approval_row(survey.base, trials, occasion))
+  )
+}
+
+fn false_approvals(survey: Survey, findings: [Finding]) -> Text {
+  // The section ends with a table that has a heading, and then the rows of each room in turn.
+  spec listed = findings.flat_map(finding => approval_rows(survey, finding))
   claim if listed.is_empty() {
     result == "False approvals: none\n"
   } else {
     any unicode.format_table(cells, _) returned table {
-      result.ends_with(table) and cells.size == 1 + listed.size and every row, occasion in listed {
-        cells[1 + row] == approval_row(study, comparison.trials, occasion)
-      }
+      result.ends_with(table)
+        and cells.size == 1 + listed.size
+        and every at, row in listed { cells[1 + at] == row }
     }
   }
 
-  rows = occasions(study, comparison.trials)
-    .map(occasion => approval_row(study, comparison.trials, occasion))
+  rows = findings.flat_map(finding => approval_rows(survey, finding))
   if rows.is_empty() { return "False approvals: none\n" }
   heading: List<Text> = [
     "filter", "test", "weighing", "sample", "from s", "to s", "shown g", "true g", "error mg",
   ]
   alignments: List<Align> = [:left, :left, :right, :left, :right, :right, :right, :right, :right]
-  "False approvals, each with its worst reading:\n"
-    + unicode.format_table([heading] + rows, alignments)
+  "False approvals, each with its worst reading:\n" + unicode.format_table(
+    [room_first(survey, "room", heading)] + rows,
+    room_first(survey, Align.left, alignments),
+  )
 }
 
 fn error_milligrams(nanograms: Int) -> Text {
   "{if nanograms > 0 { "+" } else { "" }}{decimal.text(nanograms, 6)}"
 }
 
-fn waiting_times(study: Study, comparison: Comparison) -> Text {
-  var rows: List<List<Text>> = [
-    ["filter", "test", "mean", "median", "95%", "longest", "no mark", "false"],
-  ]
-  for at, candidate in study.candidates {
-    score = comparison.scores[at]
-    rows.push([
-      "{candidate.filter}",
-      "{candidate.stability}",
-      mean_wait(score),
-      percentile_wait(study, score, 50),
-      percentile_wait(study, score, 95),
-      percentile_wait(study, score, 100),
-      "{score.unsettled}",
-      "{score.false_approvals}",
-    ])
+fn waiting_times(survey: Survey, findings: [Finding]) -> Text {
+  study = survey.base
+  heading: List<Text> = ["filter", "test", "mean", "median", "95%", "longest", "no mark", "false"]
+  var rows: List<List<Text>> = [room_first(survey, "room", heading)]
+  for finding in findings {
+    for at, candidate in study.candidates {
+      score = finding.comparison.scores[at]
+      cells: List<Text> = [
+        "{candidate.filter}",
+        "{candidate.stability}",
+        mean_wait(score),
+        percentile_wait(study, score, 50),
+        percentile_wait(study, score, 95),
+        percentile_wait(study, score, 100),
+        "{score.unsettled}",
+        "{score.false_approvals}",
+      ]
+      rows.push(room_first(survey, finding.site.name, cells))
+    }
   }
 
   alignments: List<Align> = [:left, :left, :right, :right, :right, :right, :right, :right]
-  "Seconds until the stable mark, leaving out overloads:\n" + unicode.format_table(rows, alignments)
+  "Seconds until the stable mark, leaving out overloads:\n"
+    + unicode.format_table(rows, room_first(survey, Align.left, alignments))
+}
+
+fn overall(study: Study, standings: [Standing]) -> Text {
+  var rows: List<List<Text>> = [["filter", "test", "mean", "ruled out in"]]
+  for at, candidate in study.candidates {
+    standing = standings[at]
+    rooms = if standing.ruled_out_in.is_empty() { "-" } else { standing.ruled_out_in.join(",") }
+    rows.push(["{candidate.filter}", "{candidate.stability}", overall_mean(standing), rooms])
+  }
+
+  "Over all rooms, weighted by share:\n" + unicode.format_table(rows, [:left, :left, :right, :left])
 }
 
 // The first weighing is never an overload, so this is at least 1.
@@ -167,9 +215,9 @@ fn percentile_wait(study: Study, score: Score, percent: Int) -> Text {
   }
 }
 
-fn recommendation(study: Study, outcome: Outcome) -> Text {
+fn recommendation(survey: Survey, outcome: Outcome) -> Text {
   claim if outcome.recommended is some(at) {
-    chosen = study.candidates[at]
+    chosen = survey.base.candidates[at]
     result.starts_with("Recommended: --filter {chosen.filter} --test {chosen.stability}\n")
   } else {
     result.starts_with("Recommended: none.")
@@ -178,14 +226,20 @@ fn recommendation(study: Study, outcome: Outcome) -> Text {
   best = outcome.recommended
     else return "Recommended: none. Every candidate approved a wrong reading or left a weighing without the mark.\n"
 
+  study = survey.base
   candidate = study.candidates[best]
   standing = outcome.standings[best]
+  (marked_in, right_in) = if survey.is_plain {
+    ("", "")
+  } else {
+    (" in working rooms", " in any room")
+  }
 
   // The rooms share their weighings, so the bound counts those of just one.
   risk = unseen_percent(study, outcome.findings[0].comparison.scores[best])
   """
     Recommended: --filter {candidate.filter} --test {candidate.stability}
-    It marked {standing.marked} of {standing.marked + standing.unsettled} weighings, with a mean wait of {overall_mean(standing)} s and no false approval.
+    It marked {standing.marked} of {standing.marked + standing.unsettled} weighings{marked_in}, with a mean wait of {overall_mean(standing)} s and no false approval{right_in}.
     It could still be wrong in up to {upper_bound_text(risk)}% of weighings that last {study.bench.duration} (95% confidence). More --weighings narrow that.
 
     """

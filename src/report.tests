@@ -1,5 +1,5 @@
 import ./benches { bench_in, mass, still_room }
-import ./survey { Finding, Site }
+import ./study { Comparison }
 import ./units { Span }
 
 fn study_of(candidates: Int) -> Study {
@@ -59,13 +59,13 @@ test "a printed mean holds, however soon the missing marks would have come" (
 test "the summary gives the median, the 95th percentile and the longest wait" {
   waits = List.filled_by(200, index => index + 1)
   score = Score { waits, unsettled: 0, total_wait: waits.sum(), false_approvals: 1234 }
-  text = waiting_times(study_of(1), Comparison { trials: [], scores: [score] })
+  text = waiting_times(Survey.plain(study_of(1)), won_with(score).findings)
   expect text.lines()[2].words().list()[3..] == ["5.00", "9.50", "10.00", "0", "1234"]
 }
 
 test "the recommendation gives the number of weighings, the mean wait and the risk" {
   score = Score { waits: [10, 20, 30, 120], unsettled: 0, total_wait: 180, false_approvals: 0 }
-  text = recommendation(study_of(1), won_with(score))
+  text = recommendation(Survey.plain(study_of(1)), won_with(score))
   expect text.lines()[1..] == [
     "It marked 4 of 4 weighings, with a mean wait of 2.25 s and no false approval.",
     "It could still be wrong in up to 52.72% of weighings that last 6s (95% confidence). More --weighings narrow that.",
@@ -87,7 +87,7 @@ test "a long clean record doesn't promise that the candidate is never wrong" {
     false_approvals: 0,
   }
 
-  text = recommendation(study_of(1), won_with(score))
+  text = recommendation(Survey.plain(study_of(1)), won_with(score))
   expect text.contains("It could still be wrong in up to {percent}% of weighings")
 }
 
@@ -100,7 +100,7 @@ test "the printed risk is one that the clean record supports" (
 ) {
   // The risk needs only the number of weighings, and `unsettled` gives that without a huge list.
   score = Score { waits: [1], unsettled: weighings - 1, total_wait: weighings, false_approvals: 0 }
-  text = recommendation(study_of(candidates), won_with(score))
+  text = recommendation(Survey.plain(study_of(candidates)), won_with(score))
   rate = printed_percent(text) / 100.0
 
   // If every candidate were wrong that often, at most 5% of studies would find a clean one.

@@ -11,8 +11,9 @@ pub type Share = Int where 0 <= it <= 1000
 // A room that the balance may stand in.
 pub data Site { name: Text, share: Share, room: Room }
 
-// Each site gets the base study, with its own room in place of that study's.
-pub data Survey { base: Study, sites: List<Site> }
+// Each site gets the base study, with its own room in place of that study's. A plain
+// run is one without --room, and its report names no room.
+pub data Survey { base: Study, sites: List<Site>, is_plain: Bool = false }
 
 pub data Finding { site: Site, comparison: Comparison }
 
@@ -32,7 +33,7 @@ pub data Outcome { findings: List<Finding>, standings: List<Standing>, recommend
 // A plain run has just the study's own room, where all of the work is done.
 pub fn Survey.plain(take base: Study) -> Survey {
   sites: List<Site> = [Site { name: "", share: 1, room: base.bench.room }]
-  Survey { base, sites }
+  Survey { base, sites, is_plain: true }
 }
 
 pub fn Survey.study_at(self, site: Site) -> Study {
