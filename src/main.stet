@@ -25,7 +25,7 @@ fn main() -> u8 {
   claim before finish(text, exit_code) {
     any cli.read<Options>(_, _, _, _, _) returned asked {
       if asked.trace is some(number) {
-        text == trace.trace_text(asked.study(), number) and exit_code == 0
+        text == trace.trace_text(asked.survey(), number) and exit_code == 0
       } else {
         compared = asked.survey().compare()
         text == report.comparison_text(asked.survey(), compared)
@@ -36,7 +36,7 @@ fn main() -> u8 {
 
   chosen = cli.read<Options>("settle") catch e { return cli.report(e) }
   survey = chosen.survey()
-  if chosen.trace is some(number) { return finish(trace.trace_text(survey.base, number), 0) }
+  if chosen.trace is some(number) { return finish(trace.trace_text(survey, number), 0) }
 
   outcome = survey.compare()
   finish(report.comparison_text(survey, outcome), if outcome.recommended is none { 1 } else { 0 })

@@ -649,3 +649,44 @@ test "a bad room is refused, in a message that names the option" with scenarios 
     expect result.stderr.starts_with("settle: --room must be NAME or NAME:KEY=VALUE,KEY=VALUE. ")
   })
 }
+
+test "a trace shows the weighing in each room" with scenarios {
+  options = "--trace 3 --duration 0.2s -f mean:0.5s:2 -t band:50ms:100"
+  rooms = "--room dry:evaporation=0mg --room solvent:share=0,evaporation=2mg"
+  expected = """
+    Room:    dry, share 1: vibration 60 um/s^2, draft 0.02mg, noise 0.1mg, evaporation up to 0mg/s
+    Weighing 3 (evaporating). * is the stable mark, and ! is the mark on a wrong reading.
+
+                                        mean:0.5s:2
+       s        true g       coil g  band:0.05s:100
+    0.05  14.308373491  0.279475573          0.0028
+    0.10  14.308373491  2.044941220          0.0260
+    0.15  14.308373491  4.994625824          0.0992
+    0.20  14.308373491  8.370281834          0.2561
+
+    Room:    solvent, share 0: vibration 60 um/s^2, draft 0.02mg, noise 0.1mg, evaporation up to 2mg/s
+    Weighing 3 (evaporating). * is the stable mark, and ! is the mark on a wrong reading.
+
+                                        mean:0.5s:2
+       s        true g       coil g  band:0.05s:100
+    0.05  14.308339494  0.279474911          0.0028
+    0.10  14.308305496  2.044931644          0.0260
+    0.15  14.308271498  4.994590507          0.0992
+    0.20  14.308237500  8.370202527          0.2561
+
+    """
+  with_tool(() => {
+    expect run_command("{options} {rooms}") == CommandResult { stdout: expected }
+  })
+}
+
+test "a trace of a single room is its line, and then a plain run's trace" with scenarios {
+  options = "--trace 3 --duration 1s --draft 1mg"
+  line =
+    "Room:    lab, share 1: vibration 5 um/s^2, draft 1mg, noise 0.1mg, evaporation up to 0.1mg/s"
+  with_tool(() => {
+    plain = run_command("{options} --vibration 5").stdout
+    expect run_command("{options} --room lab:vibration=5")
+      == CommandResult { stdout: "{line}\n{plain}" }
+  })
+}

@@ -34,7 +34,7 @@ fn settings(survey: Survey) -> Text {
     """
 }
 
-fn room_line(survey: Survey, site: Site) -> Text {
+pub fn room_line(survey: Survey, site: Site) -> Text {
   Site { name, share, room } = site
   label = if survey.is_plain { "" } else { "{name}, share {share}: " }
   "Room:    {label}vibration {room.vibration} um/s^2, draft {room.draft}, noise {room.noise}, evaporation up to {room.evaporation}/s"

@@ -2,11 +2,23 @@
 import unicode { Align }
 import ./display { Display, grams }
 import ./judge
+import ./report
 import ./study { Study }
+import ./survey { Survey }
 import ./units { exact_grams, seconds }
 
+// Traces the weighing in each room, under that room's line. A plain run has no such line.
+pub fn trace_text(survey: Survey, number: Int) -> Text {
+  traces = survey.sites.map(site => {
+    readings = readings_text(survey.study_at(site), number)
+    if survey.is_plain { readings } else { "{report.room_line(survey, site)}\n{readings}" }
+  })
+
+  traces.join("\n")
+}
+
 // Has a row for each reading, and a column for each candidate.
-pub fn trace_text(study: Study, number: Int) -> Text {
+fn readings_text(study: Study, number: Int) -> Text {
   recorded = study.record(number)
   var rows: List<List<Text>> = [["", "", ""], ["s", "true g", "coil g"]]
   for tick, load in recorded.true_loads {
