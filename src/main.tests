@@ -690,3 +690,138 @@ test "a trace of a single room is its line, and then a plain run's trace" with s
       == CommandResult { stdout: "{line}\n{plain}" }
   })
 }
+
+test "one room is enough to change the report" with scenarios {
+  expected = """
+    Balance: 220g in steps of 0.1mg, servo 6 Hz, damping 0.8
+    Room:    bench, share 7: vibration 60 um/s^2, draft 0.02mg, noise 0.1mg, evaporation up to 0.1mg/s
+    Trials:  3 weighings of 12s from seed 1, with a tolerance of 0.2mg
+
+    False approvals: none
+
+    Seconds until the stable mark, leaving out overloads:
+    room   filter       test          mean  median     95%  longest  no mark  false
+    bench  mean:0.5s:2  band:1s:1     2.45    2.45    2.50     2.50        0      0
+    bench  mean:0.5s:2  band:20s:1  >12.00  >12.00  >12.00   >12.00        3      0
+
+    Over all rooms, weighted by share:
+    filter       test          mean  ruled out in
+    mean:0.5s:2  band:1s:1     2.45  -
+    mean:0.5s:2  band:20s:1  >12.00  bench
+
+    Recommended: --filter mean:0.5s:2 --test band:1s:1
+    It marked 3 of 3 weighings in working rooms, with a mean wait of 2.45 s and no false approval in any room.
+    It could still be wrong in up to 70.76% of weighings that last 12s (95% confidence). More --weighings narrow that.
+
+    """
+  with_tool(() => {
+    expect run_command("-n 3 -f mean:0.5s:2 -t band:1s:1 -t band:20s:1 --room bench:share=7")
+      == CommandResult { stdout: expected }
+  })
+}
+
+test "a room's vibration takes just what --vibration takes" with scenarios {
+  value = each(
+    "+5",
+    "1e3",
+    "-0",
+    ".5",
+    "5.",
+    "1e-400",
+    "1000000",
+    "1e999",
+    "nan",
+    "inf",
+    "1_0",
+    "0x10",
+    "",
+  )
+  options = "--trace 1 --duration 0.2s"
+  with_tool(() => {
+    plain = run_command("{options} --vibration={value}")
+    room = run_command("{options} --room a:vibration={value}")
+    expect room.exit_code == plain.exit_code and room.stdout.ends_with(plain.stdout)
+  })
+}
+
+// Returns the rows of the table that has this title, with one space between their cells.
+fn table_rows(text: Str, title: Str) -> List<Text> {
+  section = text.cut_text(title).1 else return []
+  section.cut_text("\n\n").0.lines()[2..].map(line => line.words().list().join(" "))
+}
+
+// The tests' rooms each set one key, to a value that makes some candidates wrong or slow.
+table Harshness | key: Str      | value: Str {
+  calm          | "vibration"   | "0"
+  shaky         | "vibration"   | "900"
+  drafty        | "draft"       | "0.06mg"
+  noisy         | "noise"       | "0.4mg"
+  solvent       | "evaporation" | "0.6mg"
+}
+
+type SomeShare = Int where 0 <= it <= 3
+type OtherRooms = List<(Harshness, SomeShare)> where it.size <= 2
+
+test "a report on rooms agrees with a plain run in each of them" (
+  seed: u8,
+  working: Harshness,
+  others: OtherRooms,
+  position: u8,
+) with scenarios {
+  set_time_limit(120s)
+  var rooms = others.map(((harshness, share)) => (harshness, Int(share)))
+  rooms.insert(Int(position) % (rooms.size + 1), (working, 2))
+
+  // With five weighings, a printed mean is exact, since it's a whole number of hundredths.
+  tests = ["band:0.25s:2", "band:1s:1", "band:0.5s:1"]
+  options = "-n 5 --seed {seed} --duration 5s --noise 0.05mg -f mean:0.5s:3 -t {tests.join(" -t ")}"
+  with_tool(() => {
+    var arguments = "", approvals = List<Text>(), waits = List<Text>()
+    var totals = [0; 3], is_bound = [false; 3], ruled_out_in = List.filled(3, List<Text>())
+    for index, (harshness, share) in rooms {
+      name = "{harshness.name}-{index}"
+      arguments.add(" --room {name}:{harshness.key}={harshness.value},share={share}")
+      plain = run_command("{options} --{harshness.key} {harshness.value}").stdout
+      approvals.append(table_rows(plain, "False approvals,").map(row => "{name} {row}"))
+      for at, row in table_rows(plain, "Seconds until") {
+        waits.push("{name} {row}")
+        [_, _, mean, _, _, _, no_mark, wrong] = row.words().list() else panic("not a row of waits")
+        totals[at] += share * (decimal.read(mean.trim_prefix(">"), 2) else panic("not a time"))
+        has_missed = share > 0 and no_mark != "0"
+        if has_missed { is_bound[at] = true }
+        if has_missed or wrong != "0" { ruled_out_in[at].push(name) }
+      }
+    }
+
+    result = run_command("{arguments} {options}")
+    expect table_rows(result.stdout, "False approvals,") == approvals
+    expect table_rows(result.stdout, "Seconds until") == waits and waits.size == 3 * rooms.size
+
+    shares = rooms.sum(((_, share)) => share)
+    var overall = List<Text>(), qualified = List<(Int, Text)>()
+    for at, stability in tests {
+      mean = if is_bound[at] {
+        ">{decimal.text(totals[at] / shares, 2)}"
+      } else {
+        decimal.text(totals[at].mul_div(1, shares, :half_even) else panic("no share"), 2)
+      }
+
+      names = if ruled_out_in[at].is_empty() { "-" } else { ruled_out_in[at].join(",") }
+      overall.push("mean:0.5s:3 {stability} {mean} {names}")
+      if names == "-" {
+        marked = 5 * rooms.count(((_, share)) => share > 0)
+        qualified.push(
+          (
+            totals[at],
+            "--test {stability}\nIt marked {marked} of {marked} weighings in working rooms, with a mean wait of {mean} s",
+          )
+        )
+      }
+    }
+
+    expect table_rows(result.stdout, "Over all rooms") == overall
+    best = qualified.min_by(((total, _)) => total)
+    expect result.stdout.contains(best?.1 else "Recommended: none.")
+    expect result.exit_code == if best is none { 1 } else { 0 }
+  })
+}

@@ -17,6 +17,7 @@ expect_exit() {
 expect_exit 0 --help
 grep -q '^usage: settle' out
 grep -q "showed the mark in every weighing that isn't an overload" out
+grep -q '^Repeat --room to choose one setting for several rooms' out
 
 # With no options, it tries the built-in candidates on 100 weighings.
 expect_exit 0
@@ -42,6 +43,17 @@ awk '
     if (rows == 0 || !(best in counted) || (best in listed) || missed[best] != 0) exit 1
     for (candidate in counted) if (counted[candidate] != listed[candidate] + 0) exit 1
   }' out
+
+# At that size too, a room has a plain run's rows, whatever room comes before it.
+expect_exit 0 -n 2000 --room lab:vibration=20,share=1000 --room bench:share=0
+grep -E '^(mean|lowpass|adaptive):' first | tr -s ' ' > plain_rows
+sed -n 's/^bench  *//p' out | tr -s ' ' | cmp plain_rows -
+
+# Many rooms each get their line and their row.
+expect_exit 0 -n 1 -f mean:0.5s:3 -t band:1s:1 $(seq -f '--room r%g:share=1000' 2000)
+[ "$(grep -c '^Room: ' out)" = 2000 ]
+[ "$(grep -c '^r[0-9]' out)" = 2000 ]
+grep -q '^It marked 2000 of 2000 weighings in working rooms' out
 
 # A false approval that lasts for the longest duration is one row.
 expect_exit 1 -n 1 --duration 3600s --step 1g --tolerance 0.1g -f mean:50ms:1 -t band:1s:0
