@@ -42,7 +42,8 @@ pub data Options {
 } where 2 * step.nanograms <= capacity.nanograms, "--capacity must be at least two steps"
 
 pub type Rooms = List<RoomOption>
-  where Set.of(it.map(room => room.name)).size == it.size, "two rooms have the same name",
+  where it.is_empty() or Set.of(it.map(room => room.name)).size == it.size,
+    "two rooms have the same name",
     it.is_empty() or it.any(room => room.share != 0), "at least one room needs a share above 0"
 
 pub Options is cli.Cli {
@@ -122,6 +123,33 @@ pub fn Options.study(self) -> Study {
 }
 
 pub fn Options.survey(self) -> Survey {
+  claim identical(result.base, @study()) and result.is_plain == @rooms.is_empty()
+
+  // Without --room, all of the work is done in the room that the other options describe.
+  claim if @rooms.is_empty() {
+    result.sites.size == 1
+      and result.sites[0].share == 1
+      and identical(result.study_at(result.sites[0]), @study())
+  }
+
+  // Otherwise each room gets the study of a plain run with its values, whatever the others are.
+  claim if not @rooms.is_empty() { result.sites.size == @rooms.size }
+  claim every index, room in @rooms {
+    site = result.sites[index]
+    plain = Options {
+      ..self,
+      rooms: [],
+      vibration: room.vibration else @vibration,
+      draft: room.draft else @draft,
+      noise: room.noise else @noise,
+      evaporation: room.evaporation else @evaporation,
+    }
+
+    site.name == room.name
+      and site.share == (room.share else 1)
+      and identical(result.study_at(site), plain.study())
+  }
+
   base = @study()
   if @rooms.is_empty() { return Survey.plain(base) }
   sites = @rooms.map(room => room.site(base.bench.room))

@@ -12,15 +12,19 @@ pub fn comparison_text(survey: Survey, outcome: Outcome) -> Text {
   claim result.contains(false_approvals(survey, outcome.findings))
   claim result.ends_with(recommendation(survey, outcome))
 
-  waits = waiting_times(survey, outcome.findings)
-  sections = [
+  lay_out(
     settings(survey),
     false_approvals(survey, outcome.findings),
-    if survey.is_plain { waits } else { waits + "\n" + overall(survey.base, outcome.standings) },
+    summary(survey, outcome),
     recommendation(survey, outcome),
-  ]
+  )
+}
 
-  sections.join("\n")
+// Puts a blank line between the report's sections.
+fn lay_out(heading: Str, approvals: Str, waits: Str, advice: Str) -> Text {
+  claim result.contains(approvals) and result.ends_with(advice)
+
+  "{heading}\n{approvals}\n{waits}\n{advice}"
 }
 
 fn settings(survey: Survey) -> Text {
@@ -146,6 +150,12 @@ fn false_approvals(survey: Survey, findings: [Finding]) -> Text {
 
 fn error_milligrams(nanograms: Int) -> Text {
   "{if nanograms > 0 { "+" } else { "" }}{decimal.text(nanograms, 6)}"
+}
+
+// Gives each room's waits and then, except in a plain run, the means over all of the rooms.
+fn summary(survey: Survey, outcome: Outcome) -> Text {
+  waits = waiting_times(survey, outcome.findings)
+  if survey.is_plain { waits } else { "{waits}\n{overall(survey.base, outcome.standings)}" }
 }
 
 fn waiting_times(survey: Survey, findings: [Finding]) -> Text {

@@ -195,6 +195,19 @@ pub spec fn leaves_nobody_waiting(study: Study, candidate: Candidate) -> Bool {
   }
 }
 
+// Every tenth weighing is an overload, which isn't timed.
+pub spec fn timed_count(weighings: Int) -> Int { weighings - weighings / 10 }
+
+proof fn count_timed(trials: [Trial]) {
+  require every index, trial in trials {
+    (trial.sample.kind is :overload) == ((index + 1) % 10 == 0)
+  }
+
+  claim trials.count(trial => trial.sample.kind is not :overload) == timed_count(trials.size)
+
+  if not trials.is_empty() { count_timed(trials[..trials.size - 1]) }
+}
+
 // Scores the candidate at this position, from a trial for each of the study's weighings.
 fn Study.score_candidate(self, trials: [Trial], at: Int) -> Score {
   proved require 0 <= at < @candidates.size, trials.size == @weighings
@@ -231,6 +244,11 @@ pub fn Study.compare(self) -> Comparison uses nothing {
   }
 
   // All are timed on the same number of weighings, so the least total wait is the least mean wait.
+  // That's so in any room.
+  claim every each_score in result.scores {
+    each_score.waits.size + each_score.unsettled == timed_count(@weighings)
+  }
+
   claim every each_score in result.scores {
     each_score.waits.size + each_score.unsettled
       == result.trials.count(trial => trial.sample.kind is not :overload)
@@ -247,6 +265,7 @@ pub fn Study.compare(self) -> Comparison uses nothing {
   }
 
   trials = parallel.filled_by(@weighings, index => @run_trial(index + 1))
+  proof count_timed(trials)
   scores = List.filled_by(@candidates.size, at => @score_candidate(trials, at))
   Comparison { trials, scores }
 }

@@ -48,8 +48,23 @@ fn Site.rules_out(self, score: Score) -> Bool {
   score.false_approvals != 0 or (@is_working() and score.unsettled != 0)
 }
 
+spec fn Finding.score(self, at: Int) -> Score {
+  @comparison.scores.get(at)
+    else Score { waits: [], unsettled: 0, total_wait: 0, false_approvals: 0 }
+}
+
+spec fn weighted_wait(findings: [Finding], at: Int) -> Int {
+  findings.sum(finding => finding.site.share * finding.score(at).total_wait)
+}
+
 // Adds up the scores of the candidate at this position.
 pub fn standing(findings: [Finding], at: Int) -> Standing {
+  claim result.weighted_wait == weighted_wait(findings, at)
+  claim result.ruled_out_in.is_empty() == every finding in findings {
+    finding.score(at).false_approvals == 0
+      and (finding.site.share == 0 or finding.score(at).unsettled == 0)
+  }
+
   var total = Standing {}
   for finding in findings {
     site = finding.site
@@ -108,6 +123,25 @@ spec fn qualifies(survey: Survey, candidate: Candidate) -> Bool {
 }
 
 pub fn Survey.compare(self) -> Outcome uses nothing {
+  // Each room is compared just as it would be alone.
+  claim result.findings.size == @sites.size
+  claim every index, site in @sites {
+    identical(result.findings[index].site, site)
+      and result.findings[index].comparison == @study_at(site).compare()
+  }
+
+  // Every mean has the same divisor, so the least weighted wait is the least overall mean.
+  claim every finding in result.findings {
+    every score in finding.comparison.scores {
+      score.waits.size + score.unsettled == study.timed_count(@base.weighings)
+    }
+  }
+
+  claim result.standings.size == @base.candidates.size
+  claim every at, each_standing in result.standings {
+    each_standing.weighted_wait == weighted_wait(result.findings, at)
+  }
+
   // The recommended candidate was never wrong anywhere, and left nobody waiting where work is done.
   claim if result.recommended is some(best) {
     every site in @sites { is_always_right(@study_at(site), @base.candidates[best]) }
