@@ -1,6 +1,6 @@
 # When the Balance Settles
 
-`settle` simulates a precision balance, to find a display filter and a stability test that show the stable mark quickly and never on a wrong weight. It tries every filter with every test on the same seeded weighings. It lists each false approval, gives each candidate's waiting time, and recommends the quickest candidate that had no false approval and showed the mark in every weighing that isn't an overload.
+`settle` simulates a precision balance, to find a display filter and a stability test that show the stable mark quickly and never on a wrong weight. It tries every filter with every test on the same seeded weighings. It lists each false approval, gives each candidate's waiting time, and recommends the quickest candidate that had no false approval and showed the mark in every weighing that isn't an overload. With `--room`, it chooses one candidate for several rooms.
 
 ## Running it
 
@@ -32,7 +32,7 @@ After its settings, the third prints:
 
 A false approval is an unbroken run of readings that had the mark while they were further from the true load than `--tolerance`. "No mark" counts the weighings that ended without one. Each of those counts as the whole `--duration`, and `>` shows that the real wait is longer. The trials can't say how much longer, so a candidate that missed a mark keeps its row but isn't recommended. A longer `--duration` may let a passed-over candidate qualify. The ranking and the confidence bound cover only the time that was watched, so set `--duration` to as long as a sample may stay on the pan.
 
-The exit code is 0 if a candidate is recommended or a trace is printed, 1 if none can be recommended, 2 for a wrong option and 3 if the report or the trace couldn't be written. 100,000 weighings of the built-in candidates take 30 to 45 s on four cores, and 135 MB. Both grow with `-n`, which has no cap, and the exit code is 102 if memory runs out.
+The exit code is 0 if a candidate is recommended or a trace is printed, 1 if none can be recommended, 2 for a wrong option and 3 if the report or the trace couldn't be written. 100,000 weighings of the built-in candidates take 30 to 45 s on four cores, and 135 MB. Both grow with `-n`, which has no cap, with the number of rooms and with the number of false approvals, and the exit code is 102 if memory runs out.
 
 ## Candidates
 
@@ -45,6 +45,37 @@ Repeat `-f` and `-t` for as many as you like. The balance takes a reading every 
 | `-f adaptive:TIME:DIGITS` | A moving mean that starts afresh when a reading is more than DIGITS from it |
 | `-t band:TIME:DIGITS` | Stable if the display's highest and lowest over TIME are at most DIGITS apart |
 | `-t trend:TIME:DIGITS` | Stable if the least-squares line through the display moves at most DIGITS over TIME |
+
+## Rooms
+
+A balance ships with one setting and goes into many rooms. Repeat `--room NAME` or `--room NAME:KEY=VALUE,KEY=VALUE` to find the setting that's quick in everyday rooms, and never wrong in harsh ones.
+
+    tmp/settle -n 20 -f mean:0.5s:3 -t band:1s:1 -t band:2s:1 \
+      --room lab:vibration=20,share=3 --room bench --room solvent:evaporation=0.5mg,share=0
+
+A name has only a to z, digits and hyphens, and begins with a letter.
+
+| Key | Value | If it's left out |
+|-|-|-|
+| `vibration`, `draft`, `noise`, `evaporation` | What the option of that name takes | That option's value, wherever the option stands, or its default |
+| `share` | How much of the work is done there, a whole number from 0 to 1000 | 1 |
+
+A room with a share above 0 is a working room, and there has to be one. No name may be repeated, and nor may a key in one room.
+
+Every candidate is tried on `-n` weighings in each room, the same ones that a plain run with that room's values has. Any room rules a candidate out by a false approval. Only a working room rules it out by a missing mark, overloads aside. Of the rest, the one with the least overall mean is recommended, and the first in a tie. The overall mean is the mean of the rooms' exact mean waits, weighted by share, and has `>` if a mark was missed in a working room.
+
+The report gives each room its own line, and both tables gain a first column, `room`. The run above then ends with:
+
+    Over all rooms, weighted by share:
+    filter       test       mean  ruled out in
+    mean:0.5s:3  band:1s:1  2.82  solvent
+    mean:0.5s:3  band:2s:1  3.84  -
+
+    Recommended: --filter mean:0.5s:3 --test band:2s:1
+    It marked 36 of 36 weighings in working rooms, with a mean wait of 3.84 s and no false approval in any room.
+    It could still be wrong in up to 18.54% of weighings that last 12s (95% confidence). More --weighings narrow that.
+
+The confidence bound holds for each room. It's that of a plain run with the same `-n` and candidates, since the rooms share their weighings, and so more rooms don't narrow it. `--trace` prints each room's line and then its trace.
 
 ## The model
 
@@ -68,14 +99,15 @@ Proved, for every run that finishes. The proofs take the simulation's true loads
 
 **The comparison**
 - It uses the step, capacity, tolerance, seed, duration and number of weighings that the options hold. If both `-f` and `-t` are given, it tries each of those filters with each of those tests, and no other candidate. Reading the options, passing on those of the servo and the room, and the built-in candidates are only tested.
-- Every candidate is judged on the same weighings, each of which depends only on its number and the settings of the balance, the room, the duration and the seed.
+- Each room gets the weighings, the verdicts and the scores of a plain run with its values, whatever other rooms are given, and in whatever order. A key that's left out has its option's value, and the share is then 1. A run without `--room` is one working room. Reading a `--room`, and refusing a bad one, are only tested.
+- In each room, every candidate is judged on the same weighings, each of which depends only on its number and the settings of the balance, the room, the duration and the seed.
 - A weighing's false approvals cover every reading that had the mark while it was wrong, and no other. Each is one whole unbroken run, and names its worst reading.
 - A wait ends at the first mark on that candidate's display. A weighing with no mark counts as its whole duration, and overloads are left out.
-- The recommended candidate showed the mark in every weighing that wasn't an overload, and never marked a wrong weight, at any moment of any of the weighings. A mark on a weighing's last reading counts.
-- If any candidate did both, one of those is recommended: the one with the least mean wait, and the first in a tie.
+- The recommended candidate never marked a wrong weight, at any moment of any weighing in any room, and marked every weighing in a working room that wasn't an overload. A mark on a weighing's last reading counts.
+- If any candidate did both, one of those is recommended: the one with the least overall mean, and the first in a tie.
 
 **The report**
-- Its table of false approvals has one row for each, and no other. What a row says, including its times and weights, and the table's layout are only tested.
+- Its table of false approvals has one row for each, room by room, and no other. What a row says, including its room, times and weights, and the table's layout are only tested.
 - It ends with the recommendation, which names the candidate that was chosen. Spelling that name is only tested.
 - The report that's written is the one on the comparison that the options describe, and it's written whole unless the write fails. That the command gets as far as writing it, and its exit code, are only tested.
 
@@ -86,4 +118,5 @@ Only tested:
 - The spread of the samples, how they evaporate, and the strength and timing of each disturbance.
 - The filters and the trend test, against plain versions.
 - The printed means, percentiles and counts, the confidence bound and the trace, including that each bound still holds once it's rounded. One test works the report's tables and its recommendation out again from the traces of its weighings.
+- The rooms' lines, their printed rows, the printed overall means and the lists of rooms that ruled a candidate out. One test works the three tables and the recommendation out again from a plain run in each room.
 - That a seed repeats its report, on all cores.
