@@ -50,7 +50,7 @@ pub fn show(
   claim every tick, shown in result {
     if not overload_switch[tick] {
       (shown is :stable(_))
-        == candidate.stability.passes(read_digits(candidate.filter, step, signal)[..tick + 1])
+        == candidate.stability.passes(read_digits(candidate.filter, step, signal)[..tick + 1], step)
     }
   }
 
@@ -66,7 +66,7 @@ pub fn show(
     weight = digits[tick] * step.nanograms
     if overload_switch[tick] {
       Display.overload
-    } else if candidate.stability.passes(digits[..tick + 1]) {
+    } else if candidate.stability.passes(digits[..tick + 1], step) {
       Display.stable(weight)
     } else {
       Display.moving(weight)

@@ -1,10 +1,11 @@
 import ./benches { mass }
+import ./stability { Limit }
 import ./units { Span }
 
 // It doesn't smooth, and is stable when two readings in a row are the same.
 const hasty = Candidate {
   filter: :mean(Span { ticks: 1 }, 1),
-  stability: :band(Span { ticks: 1 }, 0),
+  stability: :band(Span { ticks: 1 }, Limit { digits: 0 }),
 }
 
 test "readings round to the nearest step, and the test sees the rounded ones" {

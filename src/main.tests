@@ -299,7 +299,7 @@ test "options that are out of range are refused" with scenarios {
       == refusal("--vibration: must be from 0 to 1000000")
     expect run_command("-n 0") == refusal("--weighings: must be at least 1")
     expect run_command("-t band:1s") == refusal(
-      "--test must be band:TIME:DIGITS or trend:TIME:DIGITS, with a time in steps of 50ms"
+      "--test must be band:TIME:DIGITS or trend:TIME:DIGITS, with a time in steps of 50ms, and may end in :MASS, a mass above zero such as 100g"
     )
   })
 }

@@ -4,7 +4,7 @@ import ./display { Candidate, Step }
 import ./filter { Filter }
 import ./pan { Capacity, Design, ServoDamping, ServoHz }
 import ./room_option { RoomOption }
-import ./stability { Test }
+import ./stability { Limit, Test }
 import ./study { Count, Study }
 import ./survey { Survey }
 import ./units { Mass, Span }
@@ -75,10 +75,10 @@ const default_filters: List<Filter> = [
 ]
 
 const default_tests: List<Test> = [
-  :band(span("0.5s"), 1),
-  :band(span("1s"), 1),
-  :band(span("2s"), 1),
-  :trend(span("2s"), 1),
+  :band(span("0.5s"), Limit { digits: 1 }),
+  :band(span("1s"), Limit { digits: 1 }),
+  :band(span("2s"), Limit { digits: 1 }),
+  :trend(span("2s"), Limit { digits: 1 }),
 ]
 
 fn pairs(filters: [Filter], tests: [Test]) -> List<Candidate> {

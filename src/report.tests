@@ -1,11 +1,12 @@
 import ./benches { bench_in, mass, still_room }
+import ./stability { Limit }
 import ./study { Comparison }
 import ./units { Span }
 
 fn study_of(candidates: Int) -> Study {
   candidate = Candidate {
     filter: :mean(Span { ticks: 1 }, 1),
-    stability: :band(Span { ticks: 1 }, 0),
+    stability: :band(Span { ticks: 1 }, Limit { digits: 0 }),
   }
 
   Study {

@@ -1,7 +1,17 @@
-// The stability tests. All that one is given is the display's digits so far.
-import ./units { Digits, Span }
+// The stability tests. All that one is given is the display's digits so far, and its step.
+import ./units { Digits, Mass, Span }
 
-pub type Test = band(window: Span, limit: Digits) | trend(window: Span, limit: Digits)
+pub type Test = band(window: Span, limit: Limit) | trend(window: Span, limit: Limit)
+
+// A test allows `digits`, and one more for each whole `mass` on the display.
+pub data Limit { digits: Digits, mass: MassPerDigit? = none }
+pub type MassPerDigit = Mass where it.nanograms >= 1
+
+pub Limit is Shown {
+  fn text(self) -> Text {
+    if @mass is some(mass) { "{@digits}:{mass}" } else { "{@digits}" }
+  }
+}
 
 pub Test is Shown {
   fn text(self) -> Text {
@@ -13,10 +23,13 @@ pub Test is Shown {
 }
 
 pub Test is FromText {
-  misfit = "must be band:TIME:DIGITS or trend:TIME:DIGITS, with a time in steps of 50ms"
+  misfit = "must be band:TIME:DIGITS or trend:TIME:DIGITS, with a time in steps of 50ms, and may end in :MASS, a mass above zero such as 100g"
 
   fn read(text: Str) -> Test? {
-    (name, window, limit) = try units.read_setting(text)
+    (setting, fourth_part) = if text.count(":") == 3 { text.cut_last(':') } else { (text, none) }
+    (name, window, digits) = try units.read_setting(setting)
+    var limit = Limit { digits }
+    if fourth_part is some(mass) { limit.mass = try MassPerDigit.of(try Mass.read(mass)) }
     match name {
       "band" => :band(window, limit)
       "trend" => :trend(window, limit)
@@ -31,24 +44,35 @@ spec fn differ_by_at_most(readings: [Int], limit: Int) -> Bool {
   }
 }
 
+// Returns how many digits are allowed while the display shows this reading. The true load is
+// unknown here, so the displayed weight stands for it. The sum may not fit in an Int.
+fn Limit.at(self, reading: Int, step: Mass) -> i128 {
+  mass = @mass else return @digits
+  weight = max(reading * step.nanograms, 0)  // A weight below zero mustn't tighten the test.
+  i128(@digits) + weight / mass.nanograms
+}
+
 // Says whether the last of these readings may be marked as stable.
-pub fn Test.passes(self, history: [Int]) -> Bool uses nothing {
+pub fn Test.passes(self, history: [Int], step: Mass) -> Bool uses nothing {
   // Nothing passes until the whole window has been seen, and nothing before the window counts.
   claim if self is :band(window, limit) {
     start = history.size - 1 - window.ticks
-    result == (start >= 0 and differ_by_at_most(history[start..], limit))
+    result
+      == (start >= 0
+        and differ_by_at_most(history[start..], limit.at(history[history.size - 1], step)))
   }
 
   claim if self is :trend(window, limit) {
     start = history.size - 1 - window.ticks
-    result == (start >= 0 and is_level(history[start..], limit))
+    result == (start >= 0 and is_level(history[start..], limit.at(history[history.size - 1], step)))
   }
 
+  latest = history.last() else return false
   match self {
-    :band(window, limit) =>
-      history.size > window.ticks and is_within_band(recent(history, window), limit)
+    :band(window, limit) => history.size > window.ticks
+      and is_within_band(recent(history, window), limit.at(latest, step))
     :trend(window, limit) =>
-      history.size > window.ticks and is_level(recent(history, window), limit)
+      history.size > window.ticks and is_level(recent(history, window), limit.at(latest, step))
   }
 }
 
@@ -56,7 +80,7 @@ pub fn Test.passes(self, history: [Int]) -> Bool uses nothing {
 fn recent(history: [Int], window: Span) -> [Int] { history.last_items(window.ticks + 1) }
 
 // Says whether the highest reading is at most `limit` above the lowest.
-fn is_within_band(readings: [Int], limit: Digits) -> Bool {
+fn is_within_band(readings: [Int], limit: i128) -> Bool {
   require not readings.is_empty()
   claim result == differ_by_at_most(readings, limit)
 
@@ -67,7 +91,7 @@ fn is_within_band(readings: [Int], limit: Digits) -> Bool {
 
 // Says whether the least-squares line rises or falls by at most `limit` from the first reading to
 // the last. For n readings that rise is 6·moment / (n·(n + 1)), which is compared without dividing.
-fn is_level(readings: [Int], limit: Digits) -> Bool {
+fn is_level(readings: [Int], limit: i128) -> Bool {
   n = i128(readings.size)
   var moment: i128 = 0
   for at, reading in readings { moment += (2 * at - (n - 1)) * reading }

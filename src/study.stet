@@ -40,9 +40,9 @@ pub fn Study.displays(self, candidate: Candidate, recorded: Weighing) -> List<Di
   claim every tick, shown in result {
     match shown {
       :moving(weight) => weight == digits[tick] * @step.nanograms
-        and not candidate.stability.passes(digits[..tick + 1])
-      :stable(weight) =>
-        weight == digits[tick] * @step.nanograms and candidate.stability.passes(digits[..tick + 1])
+        and not candidate.stability.passes(digits[..tick + 1], @step)
+      :stable(weight) => weight == digits[tick] * @step.nanograms
+        and candidate.stability.passes(digits[..tick + 1], @step)
       :overload => recorded.overload_switch[tick]
     }
   }
