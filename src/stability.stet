@@ -47,6 +47,13 @@ spec fn differ_by_at_most(readings: [Int], limit: Int) -> Bool {
 // Returns how many digits are allowed while the display shows this reading. The true load is
 // unknown here, so the displayed weight stands for it. The sum may not fit in an Int.
 fn Limit.at(self, reading: Int, step: Mass) -> i128 {
+  claim if @mass is some(mass) and reading >= 0 {
+    extra = result - @digits
+    extra * mass.nanograms <= reading * step.nanograms < (extra + 1) * mass.nanograms
+  } else {
+    result == @digits
+  }
+
   mass = @mass else return @digits
   weight = max(reading * step.nanograms, 0)  // A weight below zero mustn't tighten the test.
   i128(@digits) + weight / mass.nanograms
@@ -74,6 +81,17 @@ pub fn Test.passes(self, history: [Int], step: Mass) -> Bool uses nothing {
     :trend(window, limit) =>
       history.size > window.ticks and is_level(recent(history, window), limit.at(latest, step))
   }
+}
+
+pub spec fn Test.without_mass(self) -> Test {
+  match self {
+    :band(window, limit) => :band(window, Limit { digits: limit.digits })
+    :trend(window, limit) => :trend(window, Limit { digits: limit.digits })
+  }
+}
+
+pub proof fn mass_only_loosens(stability: Test, history: [Int], step: Mass) {
+  claim if stability.without_mass().passes(history, step) { stability.passes(history, step) }
 }
 
 // A window has a reading at each end, so it holds one more than its ticks.

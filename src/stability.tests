@@ -104,3 +104,24 @@ test "a trend matches the textbook's line" (first: i8, second: i8, rest: List<i8
 fn concat_readings(first: i8, second: i8, rest: [i8]) -> List<Int> {
   [Int(first), Int(second)] + rest.map(reading => Int(reading))
 }
+
+test "a test with a MASS answers as one without it whose DIGITS have grown" (
+  earlier: List<i8>,
+  latest: i8,
+  digits: u8,
+  step_grams: u8,
+  mass_grams: u8,
+) {
+  step = Int(step_grams) + 1
+  per_digit = Int(mass_grams) + 1
+  var grown = Int(digits), left = Int(latest) * step
+  while left >= per_digit {
+    left -= per_digit
+    grown += 1
+  }
+
+  history = earlier.map(reading => Int(reading)) + [Int(latest)]
+  start = "{each("band", "trend")}:{each("50ms", "200ms")}"
+  expect passes("{start}:{digits}:{per_digit}g", history, "{step}g")
+    == passes("{start}:{grown}", history, "{step}g")
+}

@@ -2,6 +2,7 @@
 import parallel
 import ./display { Candidate, Display, Step }
 import ./judge { Verdict, approves_wrongly }
+import ./stability
 import ./units { Mass }
 import ./weighing { Bench, Kind, Sample, Weighing }
 
@@ -55,6 +56,29 @@ pub proof fn true_load_is_unseen(study: Study, candidate: Candidate, a: Weighing
   require a.overload_switch.size == a.signal.size
   require identical(a.signal, b.signal), a.overload_switch == b.overload_switch
   claim study.displays(candidate, a) == study.displays(candidate, b)
+}
+
+// A test with a MASS marks every reading that the same test without it marks.
+pub proof fn mass_loses_no_mark(study: Study, candidate: Candidate, recorded: Weighing) {
+  require recorded.overload_switch.size == recorded.signal.size
+
+  spec plain = Candidate { ..candidate, stability: candidate.stability.without_mass() }
+  claim if study.displays(plain, recorded) returns without_mass {
+    if study.displays(candidate, recorded) returns with_mass {
+      every tick, shown in without_mass {
+        if shown is :stable(_) { with_mass[tick] == shown }
+      }
+    }
+  }
+
+  spec digits = display.read_digits(candidate.filter, study.step, recorded.signal)
+  prove every tick in 0..digits.size {
+    if plain.stability.passes(digits[..tick + 1], study.step) {
+      candidate.stability.passes(digits[..tick + 1], study.step)
+    }
+  } by {
+    stability.mass_only_loosens(candidate.stability, digits[..tick + 1], study.step)
+  }
 }
 
 pub proof fn overload_is_never_stable(study: Study, candidate: Candidate, number: Int) {
