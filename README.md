@@ -45,6 +45,9 @@ Repeat `-f` and `-t` for as many as you like. The balance takes a reading every 
 | `-f adaptive:TIME:DIGITS` | A moving mean that starts afresh when a reading is more than DIGITS from it |
 | `-t band:TIME:DIGITS` | Stable if the display's highest and lowest over TIME are at most DIGITS apart |
 | `-t trend:TIME:DIGITS` | Stable if the least-squares line through the display moves at most DIGITS over TIME |
+| `-t band:TIME:DIGITS:MASS`, `-t trend:TIME:DIGITS:MASS` | The same test, with one more digit for each whole MASS that the display shows |
+
+A heavy load shakes more than a light one, and a fourth part lets a test give way only as the load grows. `band:2s:1:100g` allows 1 digit for 40 g, 2 for 130 g and 3 for 210 g. A test never sees the true load, so it goes by the weight that's displayed at that reading, and one below zero adds nothing. MASS is written as for `--capacity`, and must be more than zero. It may be above the capacity, and needn't be a multiple of the step. It's printed as other masses are, so `0.1kg` becomes `100g`. The tolerance doesn't grow with the load, and these tests are judged and ranked like any other.
 
 ## Rooms
 
@@ -94,8 +97,10 @@ Proved, for every run that finishes. The proofs take the simulation's true loads
 **The display**
 - Each displayed weight is a whole multiple of the step. It's the filter's output to within half a step, give or take a thousandth of one for float error, for readings of up to 10¹² steps. Which way a halfway reading goes, and printing a weight, are only tested.
 - A pan whose true load is above the capacity never shows as stable. This rests on the model's ideal overload switch.
-- What a candidate shows depends on a weighing only through the coil's signal and that switch, and not on its true load. Unless the switch is closed, the mark is just the stability test's answer on the rounded readings so far, and the weight is the last of those readings.
+- What a candidate shows depends on a weighing only through the coil's signal and that switch, and not on its true load. Unless the switch is closed, the mark is just the stability test's answer on the step and the rounded readings so far, and the weight is the last of those readings.
 - A stability test looks at just its window, and doesn't pass until it has seen all of it. A band test then passes exactly when no two of those readings are further apart than its limit. A trend test's line is only tested.
+- A test's limit is its DIGITS, plus one for each whole MASS in the displayed weight if it has a MASS and that weight isn't below zero. Reading and printing a MASS are only tested.
+- A test with a MASS marks every reading that the same test without it marks.
 
 **The comparison**
 - It uses the step, capacity, tolerance, seed, duration and number of weighings that the options hold. If both `-f` and `-t` are given, it tries each of those filters with each of those tests, and no other candidate. Reading the options, passing on those of the servo and the room, and the built-in candidates are only tested.

@@ -14,6 +14,10 @@ import ./weighing { Bench, Room, Vibration }
 // seeded weighings. It lists each false approval, and recommends the quickest candidate that had
 // none and showed the mark in every weighing that isn't an overload.
 //
+// A stability test may have a fourth part, a MASS above zero. Its limit is then DIGITS, plus one
+// digit for each whole MASS that the display shows, so band:2s:1:100g allows 1 digit for 40 g and 2
+// for 130 g. The tolerance doesn't grow with the load.
+//
 // Repeat --room to choose one setting for several rooms, as in
 // --room lab:vibration=20,share=3 --room bench --room solvent:evaporation=0.5mg,share=0
 // A name has only a to z, digits and hyphens, and begins with a letter. The keys vibration, draft,
@@ -24,7 +28,8 @@ import ./weighing { Bench, Room, Vibration }
 pub data Options {
   // a filter to try: mean:TIME:PASSES, lowpass:TIME:PASSES or adaptive:TIME:DIGITS
   filters: List<Filter>,
-  tests: List<Test>,  // a stability test to try: band:TIME:DIGITS or trend:TIME:DIGITS
+  // a stability test to try: band:TIME:DIGITS[:MASS] or trend:TIME:DIGITS[:MASS]
+  tests: List<Test>,
   trace: Count?,  // print every reading of this weighing, in place of the comparison
   weighings: Count = 100,  // how many weighings to simulate
   seed: Int = 1,  // chooses the weighings

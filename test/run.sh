@@ -18,6 +18,7 @@ expect_exit 0 --help
 grep -q '^usage: settle' out
 grep -q "showed the mark in every weighing that isn't an overload" out
 grep -q '^Repeat --room to choose one setting for several rooms' out
+grep -q '^A stability test may have a fourth part' out
 
 # With no options, it tries the built-in candidates on 100 weighings.
 expect_exit 0
@@ -70,4 +71,10 @@ fi
 expect_exit 1 -n 10 --duration 3600s -f mean:3600s:16 -t trend:60s:0
 expect_exit 1 -n 10 --capacity 1000kg --step 0.001ug --vibration 1000000 --servo 20 --damping 2 \
   --draft 1000kg --noise 1000kg --evaporation 1000kg -t trend:5s:9223372036854775807
+
+# The smallest MASS on the largest balance takes the largest DIGITS past 64 bits.
+expect_exit 1 -n 10 --capacity 1000kg --step 0.001ug --duration 120s -f mean:50ms:1 \
+  --noise 1000kg -t band:60s:9223372036854775807:0.001ug -t trend:60s:9223372036854775807:0.001ug
+[ "$(grep -c ':0.000001mg  *60.05  *60.05  *60.05  *60.05  *0 ' out)" = 2 ]
+
 expect_exit 1 -n 10 --capacity 0.002ug --step 0.001ug --draft 1000kg --noise 1000kg
