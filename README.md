@@ -92,36 +92,44 @@ The model has these limits:
 
 ## What's proved and what's tested
 
-Proved, for every run that finishes. The proofs take the simulation's true loads and coil signal as given, and that those follow the model is only tested.
+The rules under the next three headings are proved, for every run that finishes. They're about the weighings that a run simulates, each for its `--duration`. They start from the options once those have been read, and from the simulation's true loads and coil signal. Reading the options, simulating the balance and printing the values are only tested, as the last list says.
 
 **The display**
-- Each displayed weight is a whole multiple of the step. It's the filter's output to within half a step, give or take a thousandth of one for float error, for readings of up to 10¹² steps. Which way a halfway reading goes, and printing a weight, are only tested.
+- Each displayed weight is a whole multiple of the step.
+- That weight is within half a step of the filter's output, plus a thousandth of a step for float error. This is proved for weights of up to 10¹² steps.
 - A pan whose true load is above the capacity never shows as stable. This rests on the model's ideal overload switch.
-- What a candidate shows depends on a weighing only through the coil's signal and that switch, and not on its true load. Unless the switch is closed, the mark is just the stability test's answer on the step and the rounded readings so far, and the weight is the last of those readings.
-- A stability test looks at just its window, and doesn't pass until it has seen all of it. A band test then passes exactly when no two of those readings are further apart than its limit. A trend test's line is only tested.
-- A test's limit is its DIGITS, plus one for each whole MASS in the displayed weight if it has a MASS and that weight isn't below zero. Reading and printing a MASS are only tested.
+- A candidate never sees the true load. All that it gets from a weighing is the coil's signal and the overload switch.
+- Unless the pan is overloaded, the mark is on exactly when the stability test passes. The test is given only the step and the weights displayed so far, including the one that it's deciding on.
+- A stability test looks at just its window, and doesn't pass until it has seen all of it. A band test then passes exactly when no two of those readings are further apart than its limit. That a trend test holds its line to the limit is only tested.
+- A test's limit is its DIGITS. If it has a MASS, each whole MASS in the displayed weight adds one, and a weight below zero adds none.
 - A test with a MASS marks every reading that the same test without it marks.
 
 **The comparison**
-- It uses the step, capacity, tolerance, seed, duration and number of weighings that the options hold. If both `-f` and `-t` are given, it tries each of those filters with each of those tests, and no other candidate. Reading the options, passing on those of the servo and the room, and the built-in candidates are only tested.
-- Each room gets the weighings, the verdicts and the scores of a plain run with its values, whatever other rooms are given, and in whatever order. A key that's left out has its option's value, and the share is then 1. A run without `--room` is one working room. Reading a `--room`, and refusing a bad one, are only tested.
-- In each room, every candidate is judged on the same weighings, each of which depends only on its number and the settings of the balance, the room, the duration and the seed.
+- It's set up with the step, capacity, tolerance, seed, duration and number of weighings that the options give.
+- If both `-f` and `-t` are given, it tries each of those filters with each of those tests, and no other candidate.
+- Each room gets the same weighings, false approvals and waits as a plain run with its values, whatever other rooms are given, and in whatever order.
+- A key that a room leaves out has its option's value, and a share that's left out is 1. A run without `--room` is one working room.
+- In each room, every candidate is judged on the same weighings. A weighing depends only on its number, the balance, the room, the duration and the seed.
 - A weighing's false approvals cover every reading that had the mark while it was wrong, and no other. Each is one whole unbroken run, and names its worst reading.
-- A wait ends at the first mark on that candidate's display. A weighing with no mark counts as its whole duration, and overloads are left out.
-- The recommended candidate never marked a wrong weight, at any moment of any weighing in any room, and marked every weighing in a working room that wasn't an overload. A mark on a weighing's last reading counts.
-- If any candidate did both, one of those is recommended: the one with the least overall mean, and the first in a tie.
+- A wait ends at the candidate's first mark, right or wrong. A weighing with no mark counts as its whole duration, and overloads are left out.
+- Only a candidate that qualifies is recommended. To qualify, it must mark no wrong weight in any room's trials, and must mark every weighing in a working room, overloads aside. A mark on a weighing's last reading counts. It may still be wrong in a run with more or longer weighings, or another seed.
+- If any candidates qualify, the one with the least overall mean is recommended, and the first in a tie.
 
 **The report**
-- Its table of false approvals has one row for each, room by room, and no other. What a row says, including its room, times and weights, and the table's layout are only tested.
-- It ends with the recommendation, which names the candidate that was chosen. Spelling that name is only tested.
-- The report that's written is the one on the comparison that the options describe, and it's written whole unless the write fails. That the command gets as far as writing it, and its exit code, are only tested.
+- Its table of false approvals has one row for each, room by room, and no other.
+- It ends with the recommendation, which names the candidate that was chosen.
+- The report that's written is the one for the options that were given, and it's written whole unless the write fails.
 
 Checked on every call, with a panic if it fails: that an overload is by a nanogram to half the capacity, and that a reading fits in 64 bits. The build also refuses code outside the study and the trace that simulates a weighing, so a filter or a stability test can't find out the true load that way.
 
 Only tested:
+- Reading the options and refusing bad ones, including each `--room` and a test's MASS, and the built-in candidates.
+- That the seed and the options of the servo and the room have their effect on the simulation.
 - The physics, against the loop's transfer function at several frequencies, dampings and loads.
 - The spread of the samples, how they evaporate, and the strength and timing of each disturbance.
-- The filters and the trend test, against plain versions.
+- The filters and the trend test, against plain versions, and which way a reading halfway between two steps rounds.
+- How weights and candidates' names are printed, the tables' layout, and what a false approval's row says, including its room, times and weights.
 - The printed means, percentiles and counts, the confidence bound and the trace, including that each bound still holds once it's rounded. One test works the report's tables and its recommendation out again from the traces of its weighings.
 - The rooms' lines, their printed rows, the printed overall means and the lists of rooms that ruled a candidate out. One test works the three tables and the recommendation out again from a plain run in each room.
 - That a seed repeats its report, on all cores.
+- That the command gets as far as writing the report, and its exit code.
