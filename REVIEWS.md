@@ -20,3 +20,21 @@ These break no rule, but could mislead someone who's choosing a setting. README.
 5. **Mass that evaporates during the wait isn't an error.** In `--trace 26 -f mean:0.5s:3 -t band:1s:1`, a sample of 3.9598 g is marked as 3.9588 g at 11.85 s. That counts as right, though it's ten digits below what was put on the pan.
 6. **A test's MASS counts the displayed weight,** which is the open question in NOTES.md. In `--trace 5 -f mean:0.5s:3 -t band:1s:0:197.88471g -t band:1s:0`, the load is just under the MASS. At 3.80 s the display is just over it, so the first test gets an extra digit and marks a reading that the second doesn't. That weight is right, and I'd keep the rule.
 7. **A slow `--servo` settles more slowly than its frequency suggests.** In `--trace 1 --servo 1 --vibration 0 --draft 0g --noise 0g --duration 14s`, the coil's error dies away with a time constant of 0.63 s from 6 s on. A loop with a natural frequency of 1 Hz and a damping of 0.8 would have 0.2 s. The tests allow for this, as the effect of the pan's own 2 Hz spring, but `--help` calls the value "the feedback loop's natural frequency". Should the value include the spring, or the help say that it doesn't?
+
+## 2027-01-07, at 2edfd7b
+No bug found. The review above took the coil's signal as given, so this one looked at the simulation behind it, the confidence bound, and how the command is run.
+
+### What I tried
+- The pan and coil against a separate integration of the same equations, with a finer step and another method. For four loads from 16 to 198 g, at six pairs of `--servo` and `--damping`, the signals differed by at most about 0.2% of the load, and the settling times by at most 0.15 s.
+- Each disturbance alone, measured from traces. The RMS of the noise, of the draft once the gust has gone, and of the vibration's effect were within about 1% of what the options ask for. Neighboring weighings didn't share their noise, even shifted by up to a second.
+- The confidence bound in 8,000 runs, with 500 seeds for each of 16 sets of options, against each winner's rate in 20,000 other weighings. In the worst set the bound was too low for 3.2% of the seeds, where 5% is allowed.
+- About 40 odd command lines: repeated options, joined and missing values, doubled units, bytes that aren't UTF-8, and the extreme seeds and weighing numbers. Each was read sensibly or refused.
+- A report written to a closed or read-only output or past a file size limit, a trace to a full disk, and signals during a run. None ended as a success. One, three and four cores gave the same report.
+- Wide and noisy runs: 4,800 candidates, 20,000 tests, an hour's trace, and `--tolerance 0.05mg` at `-n 20000`. Time and memory grew in proportion. Memory is about 550 bytes for each false approval, so 4,800 candidates at `-n 1000` took 18 s and 4.3 GB to list 7.8 million. README.md warns of that growth.
+
+### For the owner to decide
+These break no rule either, and are numbered on from the list above.
+
+8. **A mark that only flickers counts as much as one that stays on.** `-n 1000 -f mean:0.4s:3 -t trend:0.75s:0` is recommended, and "marked 900 of 900 weighings, with a mean wait of 2.66 s". It also won the run of 4,800 candidates. But in 34 of the first 90 weighings that aren't overloads, its first mark lasts less than half a second, and in 10 of them for one reading. In its `--trace 78` the mark comes at 2.35 s, and is on for just 23 of the 194 readings from then on. README.md says that a wait ends at the first mark, but nothing in the report shows that the mark went off again. Should a mark have to last, or the report say how steady it is?
+9. **The default run's winner depends mostly on the seed.** This adds to point 1. Over 500 seeds, seed 1's winner was recommended 46 times. The commonest winner was `mean:0.5s:2` with `band:0.5s:1` (168 times, as with `--seed 3`), which seed 1 rules out. It's wrong in 1.3% of weighings, against 0.08% for seed 1's winner, yet both get the same "up to 6.21%". Should the report or README.md tell the user to confirm a winner on another seed?
+10. **`--draft` also sets the door's gust, at 20 times its value.** `--help` calls it "the air's RMS force on the pan", and README.md mentions the gust but not its size. With the default 0.02mg, and `--vibration 0 --noise 0g`, the coil's RMS error over 600 solids is 0.10 mg at 1 s and 0.05 mg at 1.5 s, and is near 0.02 mg only from 3 s on. Quick candidates decide during that time, and no option gives a steady draft without the gust. Should the help say so, or the gust have its own option?
