@@ -1,7 +1,7 @@
 # Notes
 
 ## Open questions about the spec
-- A test with a MASS is to allow a digit "for each whole MASS on the pan", but a stability test never sees the true load (rule 3). So it counts the weight on the display, at the reading that it's deciding on. The two can differ while the display is still settling, and for a load that's very near a multiple of MASS. Is the displayed weight what's meant?
+None.
 
 ## Rules that must always hold
 1. A displayed weight is a whole multiple of the display step.
@@ -14,6 +14,7 @@
 8. If any candidate did both, the one with the least overall mean is recommended.
 9. A room's rows are those of a plain run with its values, whatever other rooms are given, and in whatever order.
 10. A test with a MASS marks every reading that the same test without it marks.
+11. A test's MASS counts the displayed weight at the reading being decided.
 
 ## Other rules
 - A sample stays for `--duration`. Nothing later is judged, and no duration is refused for being short.
@@ -27,7 +28,7 @@
 - Weighings whose numbers end in 3, 6 or 9 evaporate, each at its own steady rate until nothing is left. Those that end in 0 are overloads.
 - A weighing depends on the seed and its number, and not on how many weighings there are, so `--trace` takes any number.
 - A stability test can't pass until it has seen its whole window.
-- A test with a MASS has one limit for its whole window, which is set by the latest displayed weight. A weight below zero adds no digit, and takes none away.
+- A test with a MASS has one limit for its whole window. A weight below zero adds no digit, and takes none away.
 - Candidates are ranked by overall mean, which is the mean of the rooms' exact mean waits, weighted by share. A tie goes to the one that's listed first.
 - A mean wait is rounded to the nearest hundredth of a second, or down if it has `>`. The ranking uses the exact means. An overall mean has `>` only if a mark was missed in a working room.
 - The confidence bound under the recommendation allows for how many candidates were tried, and is the same however many rooms there are. It's rounded up, and has at least two significant digits, so it never reads as zero.
