@@ -1053,3 +1053,53 @@ test "a trace's marks follow the displayed weight, and not the true load" with s
     }
   })
 }
+
+test "held tells a mark that flickers from one that stays on" with scenarios {
+  expected = """
+    Balance: 220g in steps of 0.1mg, servo 6 Hz, damping 0.8
+    Room:    vibration 60 um/s^2, draft 0.02mg, noise 0.1mg, evaporation up to 0.1mg/s
+    Trials:  100 weighings of 12s from seed 1, with a tolerance of 0.2mg
+
+    False approvals, each with its worst reading:
+    filter       test         weighing  sample       from s  to s  shown g       true g   error mg
+    mean:0.5s:3  band:0.5s:1        26  evaporating    2.25  2.45   3.9598  3.959577194  +0.222806
+
+    Seconds until the stable mark, leaving out overloads:
+    filter       test          mean  median   95%  longest  no mark  false  held
+    mean:0.5s:3  band:0.5s:1   2.30    2.30  2.45     2.50        0      1   99%
+    mean:0.5s:3  band:1s:1     2.81    2.80  3.00     3.25        0      0   98%
+    mean:0.5s:3  band:2s:3     3.76    3.80  3.90     3.95        0      0   99%
+    mean:0.5s:3  trend:2s:1   >3.94    3.80  4.95   >12.00        1      0   71%
+
+    Recommended: --filter mean:0.5s:3 --test band:1s:1
+    It marked 90 of 90 weighings, with a mean wait of 2.81 s and no false approval.
+    It could still be wrong in up to 4.76% of weighings that last 12s (95% confidence). More --weighings narrow that.
+
+    """
+  with_tool(() => {
+    expect run_command("-f mean:0.5s:3 -t band:0.5s:1 -t band:1s:1 -t band:2s:3 -t trend:2s:1")
+      == CommandResult { stdout: expected }
+  })
+}
+
+test "held leaves out the weighings with no mark, and is a dash if none had one" with scenarios {
+  expected = """
+    Balance: 220g in steps of 0.1mg, servo 6 Hz, damping 0.8
+    Room:    vibration 60 um/s^2, draft 0.02mg, noise 0.1mg, evaporation up to 0.1mg/s
+    Trials:  10 weighings of 2.8s from seed 1, with a tolerance of 0.2mg
+
+    False approvals: none
+
+    Seconds until the stable mark, leaving out overloads:
+    filter       test        mean  median    95%  longest  no mark  false  held
+    mean:0.5s:3  band:1s:1  >2.77   >2.80  >2.80    >2.80        6      0  100%
+    mean:0.5s:3  band:2s:1  >2.80   >2.80  >2.80    >2.80        9      0     -
+
+    Recommended: none. Every candidate approved a wrong reading or left a weighing without the mark.
+
+    """
+  with_tool(() => {
+    expect run_command("-n 10 --duration 2.8s -f mean:0.5s:3 -t band:1s:1 -t band:2s:1")
+      == CommandResult { exit_code: 1, stdout: expected }
+  })
+}

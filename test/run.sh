@@ -50,6 +50,25 @@ expect_exit 0 -n 2000 --room lab:vibration=20,share=1000 --room bench:share=0
 grep -E '^(mean|lowpass|adaptive):' first | tr -s ' ' > plain_rows
 sed -n 's/^bench  *//p' out | tr -s ' ' | cmp plain_rows -
 
+# A mark that's off half the time says so, and is still recommended.
+expect_exit 0 -n 1000 -f mean:0.4s:3 -t trend:0.75s:0
+cat > expected <<'END'
+Balance: 220g in steps of 0.1mg, servo 6 Hz, damping 0.8
+Room:    vibration 60 um/s^2, draft 0.02mg, noise 0.1mg, evaporation up to 0.1mg/s
+Trials:  1,000 weighings of 12s from seed 1, with a tolerance of 0.2mg
+
+False approvals: none
+
+Seconds until the stable mark, leaving out overloads:
+filter       test           mean  median   95%  longest  no mark  false  held
+mean:0.4s:3  trend:0.75s:0  2.66    2.50  3.70     7.00        0      0   50%
+
+Recommended: --filter mean:0.4s:3 --test trend:0.75s:0
+It marked 900 of 900 weighings, with a mean wait of 2.66 s and no false approval.
+It could still be wrong in up to 0.34% of weighings that last 12s (95% confidence). More --weighings narrow that.
+END
+cmp expected out
+
 # Many rooms each get their line and their row.
 expect_exit 0 -n 1 -f mean:0.5s:3 -t band:1s:1 $(seq -f '--room r%g:share=1000' 2000)
 [ "$(grep -c '^Room: ' out)" = 2000 ]
