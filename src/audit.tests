@@ -73,3 +73,23 @@ pub fn wait_cells(sorted: [Wait]) -> List<Text> {
 
   percentiles + ["{sorted.count(wait => not wait.has_mark)}"]
 }
+
+// Says whether each reading had the mark, from each weighing's first mark to its end.
+pub fn marks_once_shown(traces: [Trace]) -> List<Bool> {
+  var marks = List<Bool>()
+  for trace in traces {
+    var has_come = false
+    for reading in trace.readings {
+      if reading.mark != "" { has_come = true }
+      if has_come { marks.push(reading.mark != "") }
+    }
+  }
+
+  marks
+}
+
+// Returns the summary's cell for held.
+pub fn held_cell(traces: [Trace]) -> Text {
+  marks = marks_once_shown(traces)
+  if marks.is_empty() { "-" } else { "{100 * marks.count(is_on => is_on) / marks.size}%" }
+}

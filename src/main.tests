@@ -399,8 +399,7 @@ test "the report agrees with an audit of each candidate's traces" with scenarios
   with_tool(() => {
     choices = audited_filters.map(name => "-f {name}") + audited_tests.map(name => "-t {name}")
     result = run_command("{options} -n 10 {choices.join(" ")}")
-    rows = result.stdout.lines().map(line => line.words().list())
-    summaries = rows.filter(row => row.size == 8 and row[0].contains(":") and row[1].contains(":"))
+    summaries = table_rows(result.stdout, "Seconds until")
     expect summaries.size == 4
 
     var approvals = List<Text>(), qualified = List<(Int, Text)>()
@@ -419,15 +418,14 @@ test "the report agrees with an audit of each candidate's traces" with scenarios
         ">{decimal.text(total / waits.size, 2)}"
       }
 
-      expect summary.join(" ")
-        == "{filter} {stability} {mean} {audit.wait_cells(waits).join(" ")} {wrong.size}"
+      cells = "{audit.wait_cells(waits).join(" ")} {wrong.size} {audit.held_cell(traces)}"
+      expect summary == "{filter} {stability} {mean} {cells}"
       if wrong.is_empty() and waits.all(wait => wait.has_mark) {
         qualified.push((total, "Recommended: --filter {filter} --test {stability}\n"))
       }
     }
 
-    listed = rows.filter(row => row.size == 9 and row[0].contains(":") and row[1].contains(":"))
-    expect listed.map(row => row.join(" ")) == approvals
+    expect table_rows(result.stdout, "False approvals,") == approvals
     expect not approvals.is_empty()
 
     best = qualified.min_by(((total, _)) => total)
@@ -1101,5 +1099,36 @@ test "held leaves out the weighings with no mark, and is a dash if none had one"
   with_tool(() => {
     expect run_command("-n 10 --duration 2.8s -f mean:0.5s:3 -t band:1s:1 -t band:2s:1")
       == CommandResult { exit_code: 1, stdout: expected }
+  })
+}
+
+// Between them, these give marks that stay, that flicker, that are wrong and that come late.
+table Steadiness | test_text: Str {
+  steady         | "band:0.5s:2"
+  flickering     | "trend:0.75s:0"
+  hasty          | "band:50ms:100"
+  late           | "band:2s:1"
+}
+
+type FewWeighings = Int where 1 <= it <= 11
+type ShortWatch = Int where 30 <= it <= 100
+
+test "held agrees with the traces, and is 100% only if no mark went off again" (
+  seed: u8,
+  steadiness: Steadiness,
+  weighings: FewWeighings,
+  ticks: ShortWatch,
+) with scenarios {
+  set_time_limit(120s)
+  options = "--seed {seed} --duration {50 * ticks}ms -f mean:0.4s:3 -t {steadiness.test_text}"
+  with_tool(() => {
+    traces = List.filled_by(weighings, index => {
+      audit.read_trace(run_command("{options} --trace {index + 1}").stdout)
+    })
+
+    row = table_rows(run_command("{options} -n {weighings}").stdout, "Seconds until")[0]
+    held = row.words().list().last() else panic("an empty row")
+    expect held == audit.held_cell(traces)
+    if held == "100%" { expect audit.marks_once_shown(traces).all(is_on => is_on) }
   })
 }
