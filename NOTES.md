@@ -15,6 +15,7 @@ None.
 9. A room's rows are those of a plain run with its values, whatever other rooms are given, and in whatever order.
 10. A test with a MASS marks every reading that the same test without it marks.
 11. A test's MASS counts the displayed weight at the reading being decided.
+12. `held` agrees with the marks in the traces, and reads `100%` only if no mark ever went off again. It doesn't affect the recommendation.
 
 ## Other rules
 - A sample stays for `--duration`. Nothing later is judged, and no duration is refused for being short.

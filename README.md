@@ -22,15 +22,17 @@ After its settings, the third prints:
     mean:0.5s:2  band:0.05s:100         3  evaporating    1.25  1.35  14.3048  14.308330994  -3.530994
 
     Seconds until the stable mark, leaving out overloads:
-    filter       test            mean  median   95%  longest  no mark  false
-    mean:0.5s:2  band:0.05s:100  1.28    1.30  1.30     1.30        0      3
-    mean:0.5s:2  band:1s:1       2.45    2.45  2.50     2.50        0      0
+    filter       test            mean  median   95%  longest  no mark  false  held
+    mean:0.5s:2  band:0.05s:100  1.28    1.30  1.30     1.30        0      3  100%
+    mean:0.5s:2  band:1s:1       2.45    2.45  2.50     2.50        0      0   92%
 
     Recommended: --filter mean:0.5s:2 --test band:1s:1
     It marked 3 of 3 weighings, with a mean wait of 2.45 s and no false approval.
     It could still be wrong in up to 70.76% of weighings that last 12s (95% confidence). More --weighings narrow that.
 
 A false approval is an unbroken run of readings that had the mark while they were further from the true load than `--tolerance`. "No mark" counts the weighings that ended without one. Each of those counts as the whole `--duration`, and `>` shows that the real wait is longer. The trials can't say how much longer, so a candidate that missed a mark keeps its row but isn't recommended. A longer `--duration` may let a passed-over candidate qualify. The ranking and the confidence bound cover only the time that was watched, so set `--duration` to as long as a sample may stay on the pan.
+
+"Held" says how well the mark stays on once it has come. It pools the readings from each weighing's first mark to its end, that first one included, and gives the percentage that had the mark, right or wrong. It's rounded down, so `100%` means that no mark ever went off again. A weighing with no mark adds nothing, and `-` means that none had one. It doesn't affect the recommendation, so look at it before you ship a winner: `-n 1000 -f mean:0.4s:3 -t trend:0.75s:0` is recommended, with a mark that's held for just 50%.
 
 The exit code is 0 if a candidate is recommended or a trace is printed, 1 if none can be recommended, 2 for a wrong option and 3 if the report or the trace couldn't be written. 100,000 weighings of the built-in candidates take 30 to 45 s on four cores, and 135 MB. Both grow with `-n`, which has no cap, with the number of rooms and with the number of false approvals, and the exit code is 102 if memory runs out.
 

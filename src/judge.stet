@@ -8,7 +8,11 @@ pub data WrongReading { shown: Int, true_load: Int }
 // An unbroken run of wrong readings, from one tick to another, including both.
 pub data FalseApproval { first_tick: Int, last_tick: Int, worst: WrongReading }
 
-pub data Verdict { first_stable_tick: Int?, false_approvals: List<FalseApproval> }
+pub data Verdict {
+  first_stable_tick: Int?,
+  lapses: Int = 0,  // readings after the first mark that had no mark
+  false_approvals: List<FalseApproval>,
+}
 
 pub fn WrongReading.error(self) -> Int { @shown - @true_load }
 
@@ -111,8 +115,11 @@ pub fn judge(displays: [Display], true_loads: [Int], tolerance: Mass) -> Verdict
     none => every shown in displays { shown is not :stable(_) }
   }
 
+  first_stable_tick = displays.find_where(shown => shown is :stable(_))
+  since_mark = displays[(first_stable_tick else displays.size)..]
   Verdict {
-    first_stable_tick: displays.find_where(shown => shown is :stable(_)),
+    first_stable_tick,
+    lapses: since_mark.count(shown => shown is not :stable(_)),
     false_approvals: find_false_approvals(displays, true_loads, tolerance),
   }
 }

@@ -53,3 +53,8 @@ test "a reading that was right goes wrong as the sample evaporates under it" {
     },
   ]
 }
+
+test "a lapse is a reading with no mark after the first, whether that was right or wrong" {
+  first = Display.stable(each(100, 5))
+  expect judge_at_100([:moving(100), first, :moving(100), :stable(5), :moving(100)]).lapses == 2
+}

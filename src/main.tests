@@ -22,10 +22,10 @@ test "the report lists false approvals, then waits, then the recommendation" wit
     mean:0.5s:2  band:0.05s:100         3  evaporating    1.25  1.35  14.3048  14.308330994  -3.530994
 
     Seconds until the stable mark, leaving out overloads:
-    filter       test              mean  median     95%  longest  no mark  false
-    mean:0.5s:2  band:0.05s:100    1.28    1.30    1.30     1.30        0      3
-    mean:0.5s:2  band:1s:1         2.45    2.45    2.50     2.50        0      0
-    mean:0.5s:2  band:20s:1      >12.00  >12.00  >12.00   >12.00        3      0
+    filter       test              mean  median     95%  longest  no mark  false  held
+    mean:0.5s:2  band:0.05s:100    1.28    1.30    1.30     1.30        0      3  100%
+    mean:0.5s:2  band:1s:1         2.45    2.45    2.50     2.50        0      0   92%
+    mean:0.5s:2  band:20s:1      >12.00  >12.00  >12.00   >12.00        3      0     -
 
     Recommended: --filter mean:0.5s:2 --test band:1s:1
     It marked 3 of 3 weighings, with a mean wait of 2.45 s and no false approval.
@@ -57,9 +57,9 @@ test "a candidate doesn't win on a wait that was cut short" with scenarios {
     False approvals: none
 
     Seconds until the stable mark, leaving out overloads:
-    filter       test        mean  median   95%  longest  no mark  false
-    mean:0.5s:2  band:1s:1  >2.63    2.45  3.00   >12.00        1      0
-    mean:0.5s:3  band:1s:1   2.81    2.80  3.00     3.25        0      0
+    filter       test        mean  median   95%  longest  no mark  false  held
+    mean:0.5s:2  band:1s:1  >2.63    2.45  3.00   >12.00        1      0   91%
+    mean:0.5s:3  band:1s:1   2.81    2.80  3.00     3.25        0      0   98%
 
     Recommended: --filter mean:0.5s:3 --test band:1s:1
     It marked 90 of 90 weighings, with a mean wait of 2.81 s and no false approval.
@@ -81,9 +81,9 @@ test "a longer watch finds the wait that was cut short, and the same winner" wit
     False approvals: none
 
     Seconds until the stable mark, leaving out overloads:
-    filter       test       mean  median   95%  longest  no mark  false
-    mean:0.5s:2  band:1s:1  2.88    2.45  3.00    34.80        0      0
-    mean:0.5s:3  band:1s:1  2.81    2.80  3.00     3.25        0      0
+    filter       test       mean  median   95%  longest  no mark  false  held
+    mean:0.5s:2  band:1s:1  2.88    2.45  3.00    34.80        0      0   90%
+    mean:0.5s:3  band:1s:1  2.81    2.80  3.00     3.25        0      0   98%
 
     Recommended: --filter mean:0.5s:3 --test band:1s:1
     It marked 90 of 90 weighings, with a mean wait of 2.81 s and no false approval.
@@ -106,8 +106,8 @@ test "a candidate that hardly ever marks isn't recommended" with scenarios {
     False approvals: none
 
     Seconds until the stable mark, leaving out overloads:
-    filter            test          mean  median    95%  longest  no mark  false
-    adaptive:1.5s:50  band:0.5s:1  >1.29   >1.30  >1.30    >1.30       80      0
+    filter            test          mean  median    95%  longest  no mark  false  held
+    adaptive:1.5s:50  band:0.5s:1  >1.29   >1.30  >1.30    >1.30       80      0  100%
 
     Recommended: none. Every candidate approved a wrong reading or left a weighing without the mark.
 
@@ -127,8 +127,8 @@ test "a mark on a weighing's last reading counts" with scenarios {
     False approvals: none
 
     Seconds until the stable mark, leaving out overloads:
-    filter       test       mean  median   95%  longest  no mark  false
-    mean:0.5s:3  band:1s:1  2.83    2.85  3.10     3.10        0      0
+    filter       test       mean  median   95%  longest  no mark  false  held
+    mean:0.5s:3  band:1s:1  2.83    2.85  3.10     3.10        0      0   99%
 
     Recommended: --filter mean:0.5s:3 --test band:1s:1
     It marked 18 of 18 weighings, with a mean wait of 2.83 s and no false approval.
@@ -151,8 +151,8 @@ test "a candidate that misses one mark by one reading keeps its row, but isn't r
     False approvals: none
 
     Seconds until the stable mark, leaving out overloads:
-    filter       test        mean  median    95%  longest  no mark  false
-    mean:0.5s:3  band:1s:1  >2.82    2.85  >3.05    >3.05        1      0
+    filter       test        mean  median    95%  longest  no mark  false  held
+    mean:0.5s:3  band:1s:1  >2.82    2.85  >3.05    >3.05        1      0   98%
 
     Recommended: none. Every candidate approved a wrong reading or left a weighing without the mark.
 
@@ -175,9 +175,9 @@ test "none is recommended if one candidate is wrong and the other misses a mark"
     mean:0.5s:2  band:0.5s:1        45  solid          1.80  1.90  14.5713  14.571082932  +0.217068
 
     Seconds until the stable mark, leaving out overloads:
-    filter       test          mean  median   95%  longest  no mark  false
-    mean:0.5s:2  band:0.5s:1   1.96    1.95  2.15     4.20        0      2
-    mean:0.5s:2  band:1s:1    >2.63    2.45  3.00   >12.00        1      0
+    filter       test          mean  median   95%  longest  no mark  false  held
+    mean:0.5s:2  band:0.5s:1   1.96    1.95  2.15     4.20        0      2   96%
+    mean:0.5s:2  band:1s:1    >2.63    2.45  3.00   >12.00        1      0   91%
 
     Recommended: none. Every candidate approved a wrong reading or left a weighing without the mark.
 
@@ -201,13 +201,13 @@ test "the quickest candidate that's never wrong and misses no mark is recommende
     mean:0.5s:3  band:0.5s:1        26  evaporating    2.25  2.45   3.9598   3.959577194  +0.222806
 
     Seconds until the stable mark, leaving out overloads:
-    filter       test          mean  median   95%  longest  no mark  false
-    mean:0.5s:2  band:0.5s:1   1.96    1.95  2.15     4.20        0      2
-    mean:0.5s:2  band:1s:1    >2.63    2.45  3.00   >12.00        1      0
-    mean:0.5s:2  trend:2s:1    3.66    3.40  6.15    11.35        0      0
-    mean:0.5s:3  band:0.5s:1   2.30    2.30  2.45     2.50        0      1
-    mean:0.5s:3  band:1s:1     2.81    2.80  3.00     3.25        0      0
-    mean:0.5s:3  trend:2s:1   >3.94    3.80  4.95   >12.00        1      0
+    filter       test          mean  median   95%  longest  no mark  false  held
+    mean:0.5s:2  band:0.5s:1   1.96    1.95  2.15     4.20        0      2   96%
+    mean:0.5s:2  band:1s:1    >2.63    2.45  3.00   >12.00        1      0   91%
+    mean:0.5s:2  trend:2s:1    3.66    3.40  6.15    11.35        0      0   77%
+    mean:0.5s:3  band:0.5s:1   2.30    2.30  2.45     2.50        0      1   99%
+    mean:0.5s:3  band:1s:1     2.81    2.80  3.00     3.25        0      0   98%
+    mean:0.5s:3  trend:2s:1   >3.94    3.80  4.95   >12.00        1      0   71%
 
     Recommended: --filter mean:0.5s:3 --test band:1s:1
     It marked 90 of 90 weighings, with a mean wait of 2.81 s and no false approval.
@@ -322,8 +322,8 @@ test "a trace shows the same false approval as the report" with scenarios {
 test "a false approval late in a long study can be traced by its number" with scenarios {
   options = "--duration 0.1s -f mean:50ms:1 -t band:50ms:99999999"
   with_tool(() => {
-    rows = run_command("{options} -n 1203").stdout.lines().map(line => line.words().list())
-    listed = rows.filter(row => row.size == 9 and row[0] == "mean:0.05s:1")
+    report = run_command("{options} -n 1203").stdout
+    listed = table_rows(report, "False approvals,").map(row => row.words().list())
     expect listed.size == 1203 - 120  // all but the overloads
     trace = audit.read_trace(run_command("{options} --trace 1203").stdout)
     expect trace.false_approvals(200_000) == [listed[listed.size - 1][2..].join(" ")]
@@ -454,13 +454,13 @@ test "a room with no share rules out by a false approval, and not by a missing m
     solvent  mean:0.5s:3  band:1s:1        19  evaporating    9.75  9.80  53.6125  53.612284819  +0.215181
 
     Seconds until the stable mark, leaving out overloads:
-    room     filter       test        mean  median     95%  longest  no mark  false
-    lab      mean:0.5s:3  band:1s:1   2.81    2.80    2.95     2.95        0      0
-    lab      mean:0.5s:3  band:2s:1   3.81    3.80    3.95     3.95        0      0
-    bench    mean:0.5s:3  band:1s:1   2.82    2.80    2.95     2.95        0      0
-    bench    mean:0.5s:3  band:2s:1   3.84    3.85    4.10     4.10        0      0
-    solvent  mean:0.5s:3  band:1s:1  >3.37    2.85  >12.00   >12.00        1      5
-    solvent  mean:0.5s:3  band:2s:1  >5.33    3.90  >12.00   >12.00        3      0
+    room     filter       test        mean  median     95%  longest  no mark  false  held
+    lab      mean:0.5s:3  band:1s:1   2.81    2.80    2.95     2.95        0      0   99%
+    lab      mean:0.5s:3  band:2s:1   3.81    3.80    3.95     3.95        0      0   96%
+    bench    mean:0.5s:3  band:1s:1   2.82    2.80    2.95     2.95        0      0   99%
+    bench    mean:0.5s:3  band:2s:1   3.84    3.85    4.10     4.10        0      0   96%
+    solvent  mean:0.5s:3  band:1s:1  >3.37    2.85  >12.00   >12.00        1      5   91%
+    solvent  mean:0.5s:3  band:2s:1  >5.33    3.90  >12.00   >12.00        3      0   91%
 
     Over all rooms, weighted by share:
     filter       test       mean  ruled out in
@@ -497,13 +497,13 @@ test "a working room rules out by a missing mark" with scenarios {
     solvent  mean:0.5s:3  band:1s:1        19  evaporating    9.75  9.80  53.6125  53.612284819  +0.215181
 
     Seconds until the stable mark, leaving out overloads:
-    room     filter       test        mean  median     95%  longest  no mark  false
-    lab      mean:0.5s:3  band:1s:1   2.81    2.80    2.95     2.95        0      0
-    lab      mean:0.5s:3  band:2s:1   3.81    3.80    3.95     3.95        0      0
-    bench    mean:0.5s:3  band:1s:1   2.82    2.80    2.95     2.95        0      0
-    bench    mean:0.5s:3  band:2s:1   3.84    3.85    4.10     4.10        0      0
-    solvent  mean:0.5s:3  band:1s:1  >3.37    2.85  >12.00   >12.00        1      5
-    solvent  mean:0.5s:3  band:2s:1  >5.33    3.90  >12.00   >12.00        3      0
+    room     filter       test        mean  median     95%  longest  no mark  false  held
+    lab      mean:0.5s:3  band:1s:1   2.81    2.80    2.95     2.95        0      0   99%
+    lab      mean:0.5s:3  band:2s:1   3.81    3.80    3.95     3.95        0      0   96%
+    bench    mean:0.5s:3  band:1s:1   2.82    2.80    2.95     2.95        0      0   99%
+    bench    mean:0.5s:3  band:2s:1   3.84    3.85    4.10     4.10        0      0   96%
+    solvent  mean:0.5s:3  band:1s:1  >3.37    2.85  >12.00   >12.00        1      5   91%
+    solvent  mean:0.5s:3  band:2s:1  >5.33    3.90  >12.00   >12.00        3      0   91%
 
     Over all rooms, weighted by share:
     filter       test        mean  ruled out in
@@ -530,11 +530,11 @@ test "a key that's left out has its option's value, even if that comes later" wi
     False approvals: none
 
     Seconds until the stable mark, leaving out overloads:
-    room     filter            test       mean  median   95%  longest  no mark  false
-    lab      mean:0.5s:2       band:1s:1  2.41    2.45  2.65     2.65        0      0
-    lab      adaptive:1.5s:50  band:1s:1  2.31    2.20  3.10     3.10        0      0
-    bench-2  mean:0.5s:2       band:1s:1  2.48    2.45  3.35     3.35        0      0
-    bench-2  adaptive:1.5s:50  band:1s:1  2.67    2.50  4.30     4.30        0      0
+    room     filter            test       mean  median   95%  longest  no mark  false  held
+    lab      mean:0.5s:2       band:1s:1  2.41    2.45  2.65     2.65        0      0   98%
+    lab      adaptive:1.5s:50  band:1s:1  2.31    2.20  3.10     3.10        0      0   98%
+    bench-2  mean:0.5s:2       band:1s:1  2.48    2.45  3.35     3.35        0      0   96%
+    bench-2  adaptive:1.5s:50  band:1s:1  2.67    2.50  4.30     4.30        0      0   88%
 
     Over all rooms, weighted by share:
     filter            test       mean  ruled out in
@@ -563,11 +563,11 @@ test "a larger share changes the winner" with scenarios {
     False approvals: none
 
     Seconds until the stable mark, leaving out overloads:
-    room     filter            test       mean  median   95%  longest  no mark  false
-    lab      mean:0.5s:2       band:1s:1  2.41    2.45  2.65     2.65        0      0
-    lab      adaptive:1.5s:50  band:1s:1  2.31    2.20  3.10     3.10        0      0
-    bench-2  mean:0.5s:2       band:1s:1  2.48    2.45  3.35     3.35        0      0
-    bench-2  adaptive:1.5s:50  band:1s:1  2.67    2.50  4.30     4.30        0      0
+    room     filter            test       mean  median   95%  longest  no mark  false  held
+    lab      mean:0.5s:2       band:1s:1  2.41    2.45  2.65     2.65        0      0   98%
+    lab      adaptive:1.5s:50  band:1s:1  2.31    2.20  3.10     3.10        0      0   98%
+    bench-2  mean:0.5s:2       band:1s:1  2.48    2.45  3.35     3.35        0      0   96%
+    bench-2  adaptive:1.5s:50  band:1s:1  2.67    2.50  4.30     4.30        0      0   88%
 
     Over all rooms, weighted by share:
     filter            test       mean  ruled out in
@@ -604,13 +604,13 @@ test "every room that ruled a candidate out is named, in order" with scenarios {
     bench  mean:0.5s:3  band:0.5s:1        26  evaporating    2.25   2.45   3.9598   3.959577194  +0.222806
 
     Seconds until the stable mark, leaving out overloads:
-    room   filter       test          mean  median     95%  longest  no mark  false
-    floor  mean:0.5s:3  band:0.5s:1  >3.02    2.35  >12.00   >12.00        2      5
-    floor  mean:0.5s:3  band:1s:1    >3.57    2.85  >12.00   >12.00        2      1
-    floor  mean:0.5s:3  band:2s:1    >5.15    3.90  >12.00   >12.00        3      0
-    bench  mean:0.5s:3  band:0.5s:1   2.30    2.30    2.45     2.45        0      1
-    bench  mean:0.5s:3  band:1s:1     2.81    2.80    2.95     2.95        0      0
-    bench  mean:0.5s:3  band:2s:1     3.94    3.85    4.25     6.45        0      0
+    room   filter       test          mean  median     95%  longest  no mark  false  held
+    floor  mean:0.5s:3  band:0.5s:1  >3.02    2.35  >12.00   >12.00        2      5   93%
+    floor  mean:0.5s:3  band:1s:1    >3.57    2.85  >12.00   >12.00        2      1   86%
+    floor  mean:0.5s:3  band:2s:1    >5.15    3.90  >12.00   >12.00        3      0   81%
+    bench  mean:0.5s:3  band:0.5s:1   2.30    2.30    2.45     2.45        0      1   99%
+    bench  mean:0.5s:3  band:1s:1     2.81    2.80    2.95     2.95        0      0   98%
+    bench  mean:0.5s:3  band:2s:1     3.94    3.85    4.25     6.45        0      0   91%
 
     Over all rooms, weighted by share:
     filter       test         mean  ruled out in
@@ -698,9 +698,9 @@ test "one room is enough to change the report" with scenarios {
     False approvals: none
 
     Seconds until the stable mark, leaving out overloads:
-    room   filter       test          mean  median     95%  longest  no mark  false
-    bench  mean:0.5s:2  band:1s:1     2.45    2.45    2.50     2.50        0      0
-    bench  mean:0.5s:2  band:20s:1  >12.00  >12.00  >12.00   >12.00        3      0
+    room   filter       test          mean  median     95%  longest  no mark  false  held
+    bench  mean:0.5s:2  band:1s:1     2.45    2.45    2.50     2.50        0      0   92%
+    bench  mean:0.5s:2  band:20s:1  >12.00  >12.00  >12.00   >12.00        3      0     -
 
     Over all rooms, weighted by share:
     filter       test          mean  ruled out in
@@ -783,7 +783,8 @@ test "a report on rooms agrees with a plain run in each of them" (
       approvals.append(table_rows(plain, "False approvals,").map(row => "{name} {row}"))
       for at, row in table_rows(plain, "Seconds until") {
         waits.push("{name} {row}")
-        [_, _, mean, _, _, _, no_mark, wrong] = row.words().list() else panic("not a row of waits")
+        [_, _, mean, _, _, _, no_mark, wrong, _] =
+          row.words().list() else panic("not a row of waits")
         totals[at] += share * (decimal.read(mean.trim_prefix(">"), 2) else panic("not a time"))
         has_missed = share > 0 and no_mark != "0"
         if has_missed { is_bound[at] = true }
@@ -841,11 +842,11 @@ test "a MASS gets the marks that heavy loads missed, and the tolerance doesn't g
     mean:0.5s:3  band:2s:1:60g          6  evaporating    9.55  9.60  182.5073  182.507075139  +0.224861
 
     Seconds until the stable mark, leaving out overloads:
-    filter       test             mean  median     95%  longest  no mark  false
-    mean:0.5s:3  band:2s:1       >4.64    3.90  >12.00   >12.00        2      0
-    mean:0.5s:3  band:2s:2        3.85    3.80    3.95     5.25        0      1
-    mean:0.5s:3  band:2s:1:100g   4.00    3.90    4.70     6.45        0      1
-    mean:0.5s:3  band:2s:1:60g    3.98    3.85    4.70     6.45        0      2
+    filter       test             mean  median     95%  longest  no mark  false  held
+    mean:0.5s:3  band:2s:1       >4.64    3.90  >12.00   >12.00        2      0   88%
+    mean:0.5s:3  band:2s:2        3.85    3.80    3.95     5.25        0      1   95%
+    mean:0.5s:3  band:2s:1:100g   4.00    3.90    4.70     6.45        0      1   87%
+    mean:0.5s:3  band:2s:1:60g    3.98    3.85    4.70     6.45        0      2   93%
 
     Recommended: none. Every candidate approved a wrong reading or left a weighing without the mark.
 
@@ -870,10 +871,10 @@ test "a MASS that isn't a multiple of the step works on another balance" with sc
     mean:0.5s:3  band:1s:0:750.005g         5  solid     5.45  5.45  2698.45  2698.427854002  +22.145998
 
     Seconds until the stable mark, leaving out overloads:
-    filter       test                 mean  median     95%  longest  no mark  false
-    mean:0.5s:3  band:1s:0           >4.70    3.10  >12.00   >12.00        2      0
-    mean:0.5s:3  band:1s:0:1000g      3.04    2.90    3.80     3.80        0      0
-    mean:0.5s:3  band:1s:0:750.005g   3.02    2.85    3.80     3.80        0      2
+    filter       test                 mean  median     95%  longest  no mark  false  held
+    mean:0.5s:3  band:1s:0           >4.70    3.10  >12.00   >12.00        2      0   43%
+    mean:0.5s:3  band:1s:0:1000g      3.04    2.90    3.80     3.80        0      0   43%
+    mean:0.5s:3  band:1s:0:750.005g   3.02    2.85    3.80     3.80        0      2   61%
 
     Recommended: --filter mean:0.5s:3 --test band:1s:0:1000g
     It marked 11 of 11 weighings, with a mean wait of 3.04 s and no false approval.
@@ -896,10 +897,10 @@ test "a trend test takes a MASS, which is printed as other masses are" with scen
     False approvals: none
 
     Seconds until the stable mark, leaving out overloads:
-    filter       test              mean  median     95%  longest  no mark  false
-    mean:0.5s:2  trend:2s:0       >6.70    5.95  >12.00   >12.00        2      0
-    mean:0.5s:2  trend:2s:0:100g  >5.21    3.75  >12.00   >12.00        1      0
-    mean:0.5s:2  trend:2s:1        3.41    3.45    3.50     3.50        0      0
+    filter       test              mean  median     95%  longest  no mark  false  held
+    mean:0.5s:2  trend:2s:0       >6.70    5.95  >12.00   >12.00        2      0   16%
+    mean:0.5s:2  trend:2s:0:100g  >5.21    3.75  >12.00   >12.00        1      0   39%
+    mean:0.5s:2  trend:2s:1        3.41    3.45    3.50     3.50        0      0   78%
 
     Recommended: --filter mean:0.5s:2 --test trend:2s:1
     It marked 9 of 9 weighings, with a mean wait of 3.41 s and no false approval.
@@ -922,9 +923,9 @@ test "a MASS above the capacity changes no wait, and the first in the tie wins" 
     False approvals: none
 
     Seconds until the stable mark, leaving out overloads:
-    filter       test             mean  median   95%  longest  no mark  false
-    mean:0.5s:3  band:1s:1:1000g  2.84    2.90  2.95     2.95        0      0
-    mean:0.5s:3  band:1s:1        2.84    2.90  2.95     2.95        0      0
+    filter       test             mean  median   95%  longest  no mark  false  held
+    mean:0.5s:3  band:1s:1:1000g  2.84    2.90  2.95     2.95        0      0   98%
+    mean:0.5s:3  band:1s:1        2.84    2.90  2.95     2.95        0      0   98%
 
     Recommended: --filter mean:0.5s:3 --test band:1s:1:1000g
     It marked 9 of 9 weighings, with a mean wait of 2.84 s and no false approval.
@@ -953,13 +954,13 @@ test "a test with a MASS is judged in each room" with scenarios {
     floor  mean:0.5s:3  band:2s:1:100g         6  evaporating    4.50  4.50  182.5077  182.507430410  +0.269590
 
     Seconds until the stable mark, leaving out overloads:
-    room     filter       test             mean  median     95%  longest  no mark  false
-    bench    mean:0.5s:3  band:2s:1        3.86    3.90    4.10     4.10        0      0
-    bench    mean:0.5s:3  band:2s:1:100g   3.83    3.90    3.90     3.90        0      0
-    floor    mean:0.5s:3  band:2s:1       >5.68    3.90  >12.00   >12.00        2      0
-    floor    mean:0.5s:3  band:2s:1:100g   4.59    3.90   10.45    10.45        0      2
-    solvent  mean:0.5s:3  band:2s:1       >5.92    3.90  >12.00   >12.00        2      0
-    solvent  mean:0.5s:3  band:2s:1:100g  >5.67    3.90  >12.00   >12.00        2      0
+    room     filter       test             mean  median     95%  longest  no mark  false  held
+    bench    mean:0.5s:3  band:2s:1        3.86    3.90    4.10     4.10        0      0   92%
+    bench    mean:0.5s:3  band:2s:1:100g   3.83    3.90    3.90     3.90        0      0   99%
+    floor    mean:0.5s:3  band:2s:1       >5.68    3.90  >12.00   >12.00        2      0   95%
+    floor    mean:0.5s:3  band:2s:1:100g   4.59    3.90   10.45    10.45        0      2   84%
+    solvent  mean:0.5s:3  band:2s:1       >5.92    3.90  >12.00   >12.00        2      0   93%
+    solvent  mean:0.5s:3  band:2s:1:100g  >5.67    3.90  >12.00   >12.00        2      0   98%
 
     Over all rooms, weighted by share:
     filter       test             mean  ruled out in

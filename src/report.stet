@@ -160,7 +160,9 @@ fn summary(survey: Survey, outcome: Outcome) -> Text {
 
 fn waiting_times(survey: Survey, findings: [Finding]) -> Text {
   study = survey.base
-  heading: List<Text> = ["filter", "test", "mean", "median", "95%", "longest", "no mark", "false"]
+  heading: List<Text> = [
+    "filter", "test", "mean", "median", "95%", "longest", "no mark", "false", "held",
+  ]
   var rows: List<List<Text>> = [room_first(survey, "room", heading)]
   for finding in findings {
     for at, candidate in study.candidates {
@@ -174,12 +176,13 @@ fn waiting_times(survey: Survey, findings: [Finding]) -> Text {
         percentile_wait(study, score, 100),
         "{score.unsettled}",
         "{score.false_approvals}",
+        if score.hold.percent() is some(percent) { "{percent}%" } else { "-" },
       ]
       rows.push(room_first(survey, finding.site.name, cells))
     }
   }
 
-  alignments: List<Align> = [:left, :left, :right, :right, :right, :right, :right, :right]
+  alignments: List<Align> = [:left, :left, :right, :right, :right, :right, :right, :right, :right]
   "Seconds until the stable mark, leaving out overloads:\n"
     + unicode.format_table(rows, room_first(survey, Align.left, alignments))
 }

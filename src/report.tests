@@ -1,6 +1,6 @@
 import ./benches { bench_in, mass, still_room }
 import ./stability { Limit }
-import ./study { Comparison }
+import ./study { Comparison, Hold }
 import ./units { Span }
 
 fn study_of(candidates: Int) -> Study {
@@ -59,9 +59,16 @@ test "a printed mean holds, however soon the missing marks would have come" (
 
 test "the summary gives the median, the 95th percentile and the longest wait" {
   waits = List.filled_by(200, index => index + 1)
-  score = Score { waits, unsettled: 0, total_wait: waits.sum(), false_approvals: 1234 }
+  score = Score {
+    waits,
+    unsettled: 0,
+    total_wait: waits.sum(),
+    false_approvals: 1234,
+    hold: Hold { readings: 1000, lapses: 1 },
+  }
+
   text = waiting_times(Survey.plain(study_of(1)), won_with(score).findings)
-  expect text.lines()[2].words().list()[3..] == ["5.00", "9.50", "10.00", "0", "1234"]
+  expect text.lines()[2].words().list()[3..] == ["5.00", "9.50", "10.00", "0", "1234", "99%"]
 }
 
 test "the recommendation gives the number of weighings, the mean wait and the risk" {

@@ -19,12 +19,21 @@ pub data Study {
 // One weighing, with a verdict for each candidate.
 pub data Trial { sample: Sample, verdicts: List<Verdict> }
 
+// The readings from each weighing's first mark to its end, and how many of those had no mark.
+pub data Hold { readings: Int = 0, lapses: Int = 0 }
+
+// The percentage of the readings that had the mark, rounded down. It's none if no mark ever came.
+pub fn Hold.percent(self) -> Int? {
+  if @readings == 0 { none } else { 100 * (@readings - @lapses) / @readings }
+}
+
 // Overloads have no waiting time, so they count as neither settled nor unsettled.
 pub data Score {
   waits: List<Int>,  // ticks until the first mark, in each weighing that got one, shortest first
   unsettled: Int,
   total_wait: Int,  // where an unsettled weighing counts as its whole duration
   false_approvals: Int,
+  hold: Hold = Hold {},
 }
 
 // The trials are in order from weighing 1. The scores are in the order of the candidates.
@@ -178,12 +187,14 @@ fn score(trials: [Trial], at: Int, duration_ticks: Int) -> Score {
       == trials.count(trial => trial.sample.kind is not :overload)
   }
 
-  var waits = List<Int>(), unsettled = 0, false_approvals = 0
+  var waits = List<Int>(), unsettled = 0, false_approvals = 0, hold = Hold {}
   for trial in trials {
     verdict = trial.verdicts[at]
     false_approvals += verdict.false_approvals.size
     if verdict.first_stable_tick is some(tick) {
       waits.push(tick + 1)
+      hold.readings += duration_ticks - tick
+      hold.lapses += verdict.lapses
     } else if trial.sample.kind is not :overload {
       unsettled += 1
     }
@@ -191,7 +202,7 @@ fn score(trials: [Trial], at: Int, duration_ticks: Int) -> Score {
 
   waits.sort()
   total_wait = waits.sum() + unsettled * duration_ticks
-  Score { waits, unsettled, total_wait, false_approvals }
+  Score { waits, unsettled, total_wait, false_approvals, hold }
 }
 
 // The candidate didn't mark a wrong weight at any moment of any weighing.

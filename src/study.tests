@@ -38,8 +38,22 @@ test "giving up on weighings doesn't make a candidate look quick" {
 
   easy = Trial { ..quitter, verdicts: [settled(9), settled(19)] }
   scores = [score([quitter, easy], 0, 100), score([quitter, easy], 1, 100)]
-  expect scores[0] == Score { waits: [10], unsettled: 1, total_wait: 110, false_approvals: 0 }
-  expect scores[1] == Score { waits: [20, 30], unsettled: 0, total_wait: 50, false_approvals: 0 }
+  expect scores[0] == Score {
+    waits: [10],
+    unsettled: 1,
+    total_wait: 110,
+    false_approvals: 0,
+    hold: Hold { readings: 91 },
+  }
+
+  expect scores[1] == Score {
+    waits: [20, 30],
+    unsettled: 0,
+    total_wait: 50,
+    false_approvals: 0,
+    hold: Hold { readings: 71 + 81 },
+  }
+
   site = Site { name: "", share: 1, room: still_room() }
   findings = [Finding { site, comparison: Comparison { trials: [], scores } }]
   expect survey.recommend([0, 1].map(at => survey.standing(findings, at))) == 1

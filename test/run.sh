@@ -38,7 +38,7 @@ cmp first out
 # matches the counts.
 awk '
   NF == 9 && $3 ~ /^[0-9]+$/ { listed[$1 " " $2]++; rows++ }
-  NF == 8 && $8 ~ /^[0-9]+$/ { missed[$1 " " $2] = $7; counted[$1 " " $2] = $8 }
+  NF == 9 && $9 ~ /^([0-9]+%|-)$/ { missed[$1 " " $2] = $7; counted[$1 " " $2] = $8 }
   $1 == "Recommended:" { best = $3 " " $5 }
   END {
     if (rows == 0 || !(best in counted) || (best in listed) || missed[best] != 0) exit 1
