@@ -1250,3 +1250,36 @@ test "more rooms don't narrow the bound for either kind" with scenarios {
     expect run_command("{options} {rooms}") == CommandResult { stdout: expected }
   })
 }
+
+type SomeWeighings = Int where 1 <= it <= 200
+type SomeCandidates = Int where 1 <= it <= 20
+
+test "each bound is the one that the weighings of its own kind support" (
+  weighings: SomeWeighings,
+  candidates: SomeCandidates,
+  has_rooms: Bool,
+) with scenarios {
+  numbers = List.filled_by(weighings, index => index + 1)
+  evaporating = numbers.count(number => number % 10 is 3 | 6 | 9)
+  solids = numbers.count(number => number % 10 is 1 | 2 | 4 | 5 | 7 | 8)
+
+  // Every candidate marks every weighing, and no reading is wrong.
+  options = "-n {weighings} --duration 0.1s --tolerance 1kg -f mean:50ms:1"
+  tests = " -t band:50ms:99999999".repeat(candidates)
+  rooms = if has_rooms { " --room idle:share=0 --room lab:share=3 --room bench" } else { "" }
+  with_tool(() => {
+    lines = run_command("{options}{tests}{rooms}").stdout.lines()
+    last = lines[lines.size - 1]
+    if evaporating == 0 {
+      expect last == "That is for solids alone, since no evaporating sample was tried."
+    } else {
+      expect last.starts_with("That is for a mix of samples. ")
+      figures = last.words().filter(word => word.ends_with("%"))
+      expect audit.is_bound_for(figures[0], solids, candidates)
+      expect audit.is_bound_for(figures[1], evaporating, candidates)
+    }
+
+    overall = lines[lines.size - 2].words().filter(word => word.ends_with("%"))[0]
+    expect audit.is_bound_for(overall, solids + evaporating, candidates)
+  })
+}
