@@ -16,6 +16,7 @@ None.
 10. A test with a MASS marks every reading that the same test without it marks.
 11. A test's MASS counts the displayed weight at the reading being decided.
 12. `held` agrees with the marks in the traces, and reads `100%` only if no mark ever went off again. It doesn't affect the recommendation.
+13. No printed bound is lower than its exact value.
 
 ## Other rules
 - A sample stays for `--duration`. Nothing later is judged, and no duration is refused for being short.
@@ -32,7 +33,7 @@ None.
 - A test with a MASS has one limit for its whole window. A weight below zero adds no digit, and takes none away.
 - Candidates are ranked by overall mean, which is the mean of the rooms' exact mean waits, weighted by share. A tie goes to the one that's listed first.
 - A mean wait is rounded to the nearest hundredth of a second, or down if it has `>`. The ranking uses the exact means. An overall mean has `>` only if a mark was missed in a working room.
-- The confidence bound under the recommendation allows for how many candidates were tried, and is the same however many rooms there are. It's rounded up, and has at least two significant digits, so it never reads as zero.
+- Each confidence bound under the recommendation allows for how many candidates were tried, and is the same however many rooms there are. It's rounded up, and has at least two significant digits, so it never reads as zero.
 - A share is written in digits alone, with no sign or point. `--room lab:` has an empty item, and is refused.
 - Rooms are checked in the same way for `--trace`, so shares that are all 0 are refused there too.
 - A reading halfway between two steps rounds away from zero.

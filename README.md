@@ -29,10 +29,13 @@ After its settings, the third prints:
     Recommended: --filter mean:0.5s:2 --test band:1s:1
     It marked 3 of 3 weighings, with a mean wait of 2.45 s and no false approval.
     It could still be wrong in up to 70.76% of weighings that last 12s (95% confidence). More --weighings narrow that.
+    That is for a mix of samples. The bound is 84.19% for solids alone, and 97.50% for evaporating samples alone.
 
-A false approval is an unbroken run of readings that had the mark while they were further from the true load than `--tolerance`. "No mark" counts the weighings that ended without one. Each of those counts as the whole `--duration`, and `>` shows that the real wait is longer. The trials can't say how much longer, so a candidate that missed a mark keeps its row but isn't recommended. A longer `--duration` may let a passed-over candidate qualify. The ranking and the confidence bound cover only the time that was watched, so set `--duration` to as long as a sample may stay on the pan.
+A false approval is an unbroken run of readings that had the mark while they were further from the true load than `--tolerance`. "No mark" counts the weighings that ended without one. Each of those counts as the whole `--duration`, and `>` shows that the real wait is longer. The trials can't say how much longer, so a candidate that missed a mark keeps its row but isn't recommended. A longer `--duration` may let a passed-over candidate qualify. The ranking and the confidence bounds cover only the time that was watched, so set `--duration` to as long as a sample may stay on the pan.
 
 "Held" says how well the mark stays on once it has come. It pools the readings from each weighing's first mark to its end, that first one included, and gives the percentage that had the mark, right or wrong. It's rounded down, so `100%` means that no mark ever went off again. A weighing with no mark adds nothing, and `-` means that none had one. It doesn't affect the recommendation, so look at it before you ship a winner: `-n 1000 -f mean:0.4s:3 -t trend:0.75s:0` is recommended, with a mark that's held for just 50%.
+
+The first confidence bound is for the run's mix of samples, about two solids to each that evaporates. One kind may go wrong far more often than the mix does, so the last line gives a bound for each, from the number of weighings of that kind. If you weigh solvents, go by the one for evaporating samples. With `-n 1` or `-n 2` none is tried, and the line says so. Each bound has its own 95%, so the confidence that all three hold at once may be lower. Each is for the model's spread of loads and evaporation rates, where light loads are commoner and the rates are spread evenly from zero to `--evaporation`. Samples that are all heavy, or all at the top rate, may be wrong more often.
 
 The exit code is 0 if a candidate is recommended or a trace is printed, 1 if none can be recommended, 2 for a wrong option and 3 if the report or the trace couldn't be written. 100,000 weighings of the built-in candidates take 30 to 45 s on four cores, and 135 MB. Both grow with `-n`, which has no cap, with the number of rooms and with the number of false approvals, and the exit code is 102 if memory runs out.
 
@@ -79,8 +82,9 @@ The report gives each room its own line, and both tables gain a first column, `r
     Recommended: --filter mean:0.5s:3 --test band:2s:1
     It marked 36 of 36 weighings in working rooms, with a mean wait of 3.84 s and no false approval in any room.
     It could still be wrong in up to 18.54% of weighings that last 12s (95% confidence). More --weighings narrow that.
+    That is for a mix of samples. The bound is 26.47% for solids alone, and 45.93% for evaporating samples alone.
 
-The confidence bound holds for each room. It's that of a plain run with the same `-n` and candidates, since the rooms share their weighings, and so more rooms don't narrow it. `--trace` prints each room's line and then its trace.
+The confidence bounds hold for each room. They're those of a plain run with the same `-n` and candidates, since the rooms share their weighings, and so more rooms don't narrow them. `--trace` prints each room's line and then its trace.
 
 ## The model
 
@@ -131,7 +135,7 @@ Only tested:
 - The spread of the samples, how they evaporate, and the strength and timing of each disturbance.
 - The filters and the trend test, against plain versions, and which way a reading halfway between two steps rounds.
 - How weights and candidates' names are printed, the tables' layout, and what a false approval's row says, including its room, times and weights.
-- The printed means, percentiles and counts, the confidence bound and the trace, including that each bound still holds once it's rounded. One test works the report's tables and its recommendation out again from the traces of its weighings.
+- The printed means, percentiles and counts, the confidence bounds and the trace, including that each bound still holds once it's rounded. One test works the report's tables and its recommendation out again from the traces of its weighings.
 - The rooms' lines, their printed rows, the printed overall means and the lists of rooms that ruled a candidate out. One test works the three tables and the recommendation out again from a plain run in each room.
 - That a seed repeats its report, on all cores.
 - That the command gets as far as writing the report, and its exit code.

@@ -30,6 +30,7 @@ test "the report lists false approvals, then waits, then the recommendation" wit
     Recommended: --filter mean:0.5s:2 --test band:1s:1
     It marked 3 of 3 weighings, with a mean wait of 2.45 s and no false approval.
     It could still be wrong in up to 74.46% of weighings that last 12s (95% confidence). More --weighings narrow that.
+    That is for a mix of samples. The bound is 87.10% for solids alone, and 98.34% for evaporating samples alone.
 
     """
   with_tool(() => {
@@ -64,6 +65,7 @@ test "a candidate doesn't win on a wait that was cut short" with scenarios {
     Recommended: --filter mean:0.5s:3 --test band:1s:1
     It marked 90 of 90 weighings, with a mean wait of 2.81 s and no false approval.
     It could still be wrong in up to 4.02% of weighings that last 12s (95% confidence). More --weighings narrow that.
+    That is for a mix of samples. The bound is 5.97% for solids alone, and 11.58% for evaporating samples alone.
 
     """
   with_tool(() => {
@@ -88,6 +90,7 @@ test "a longer watch finds the wait that was cut short, and the same winner" wit
     Recommended: --filter mean:0.5s:3 --test band:1s:1
     It marked 90 of 90 weighings, with a mean wait of 2.81 s and no false approval.
     It could still be wrong in up to 4.02% of weighings that last 60s (95% confidence). More --weighings narrow that.
+    That is for a mix of samples. The bound is 5.97% for solids alone, and 11.58% for evaporating samples alone.
 
     """
   with_tool(() => {
@@ -133,6 +136,7 @@ test "a mark on a weighing's last reading counts" with scenarios {
     Recommended: --filter mean:0.5s:3 --test band:1s:1
     It marked 18 of 18 weighings, with a mean wait of 2.83 s and no false approval.
     It could still be wrong in up to 15.34% of weighings that last 3.1s (95% confidence). More --weighings narrow that.
+    That is for a mix of samples. The bound is 22.10% for solids alone, and 39.31% for evaporating samples alone.
 
     """
   with_tool(() => {
@@ -212,6 +216,7 @@ test "the quickest candidate that's never wrong and misses no mark is recommende
     Recommended: --filter mean:0.5s:3 --test band:1s:1
     It marked 90 of 90 weighings, with a mean wait of 2.81 s and no false approval.
     It could still be wrong in up to 5.19% of weighings that last 12s (95% confidence). More --weighings narrow that.
+    That is for a mix of samples. The bound is 7.67% for solids alone, and 14.76% for evaporating samples alone.
 
     """
   with_tool(() => {
@@ -470,6 +475,7 @@ test "a room with no share rules out by a false approval, and not by a missing m
     Recommended: --filter mean:0.5s:3 --test band:2s:1
     It marked 36 of 36 weighings in working rooms, with a mean wait of 3.82 s and no false approval in any room.
     It could still be wrong in up to 18.54% of weighings that last 12s (95% confidence). More --weighings narrow that.
+    That is for a mix of samples. The bound is 26.47% for solids alone, and 45.93% for evaporating samples alone.
 
     """
   with_tool(() => {
@@ -544,6 +550,7 @@ test "a key that's left out has its option's value, even if that comes later" wi
     Recommended: --filter mean:0.5s:2 --test band:1s:1
     It marked 18 of 18 weighings in working rooms, with a mean wait of 2.44 s and no false approval in any room.
     It could still be wrong in up to 33.63% of weighings that last 12s (95% confidence). More --weighings narrow that.
+    That is for a mix of samples. The bound is 45.93% for solids alone, and 70.76% for evaporating samples alone.
 
     """
   with_tool(() => {
@@ -577,6 +584,7 @@ test "a larger share changes the winner" with scenarios {
     Recommended: --filter adaptive:1.5s:50 --test band:1s:1
     It marked 18 of 18 weighings in working rooms, with a mean wait of 2.34 s and no false approval in any room.
     It could still be wrong in up to 33.63% of weighings that last 12s (95% confidence). More --weighings narrow that.
+    That is for a mix of samples. The bound is 45.93% for solids alone, and 70.76% for evaporating samples alone.
 
     """
   with_tool(() => {
@@ -621,6 +629,7 @@ test "every room that ruled a candidate out is named, in order" with scenarios {
     Recommended: --filter mean:0.5s:3 --test band:2s:1
     It marked 27 of 27 weighings in working rooms, with a mean wait of 3.94 s and no false approval in any room.
     It could still be wrong in up to 14.08% of weighings that last 12s (95% confidence). More --weighings narrow that.
+    That is for a mix of samples. The bound is 20.35% for solids alone, and 36.56% for evaporating samples alone.
 
     """
   with_tool(() => {
@@ -710,6 +719,7 @@ test "one room is enough to change the report" with scenarios {
     Recommended: --filter mean:0.5s:2 --test band:1s:1
     It marked 3 of 3 weighings in working rooms, with a mean wait of 2.45 s and no false approval in any room.
     It could still be wrong in up to 70.76% of weighings that last 12s (95% confidence). More --weighings narrow that.
+    That is for a mix of samples. The bound is 84.19% for solids alone, and 97.50% for evaporating samples alone.
 
     """
   with_tool(() => {
@@ -879,6 +889,7 @@ test "a MASS that isn't a multiple of the step works on another balance" with sc
     Recommended: --filter mean:0.5s:3 --test band:1s:0:1000g
     It marked 11 of 11 weighings, with a mean wait of 3.04 s and no false approval.
     It could still be wrong in up to 31.08% of weighings that last 12s (95% confidence). More --weighings narrow that.
+    That is for a mix of samples. The bound is 40.06% for solids alone, and 74.46% for evaporating samples alone.
 
     """
   with_tool(() => {
@@ -905,6 +916,7 @@ test "a trend test takes a MASS, which is printed as other masses are" with scen
     Recommended: --filter mean:0.5s:2 --test trend:2s:1
     It marked 9 of 9 weighings, with a mean wait of 3.41 s and no false approval.
     It could still be wrong in up to 36.56% of weighings that last 12s (95% confidence). More --weighings narrow that.
+    That is for a mix of samples. The bound is 49.46% for solids alone, and 74.46% for evaporating samples alone.
 
     """
   with_tool(() => {
@@ -930,6 +942,7 @@ test "a MASS above the capacity changes no wait, and the first in the tie wins" 
     Recommended: --filter mean:0.5s:3 --test band:1s:1:1000g
     It marked 9 of 9 weighings, with a mean wait of 2.84 s and no false approval.
     It could still be wrong in up to 33.63% of weighings that last 12s (95% confidence). More --weighings narrow that.
+    That is for a mix of samples. The bound is 45.93% for solids alone, and 70.76% for evaporating samples alone.
 
     """
   with_tool(() => {
@@ -1073,6 +1086,7 @@ test "held tells a mark that flickers from one that stays on" with scenarios {
     Recommended: --filter mean:0.5s:3 --test band:1s:1
     It marked 90 of 90 weighings, with a mean wait of 2.81 s and no false approval.
     It could still be wrong in up to 4.76% of weighings that last 12s (95% confidence). More --weighings narrow that.
+    That is for a mix of samples. The bound is 7.05% for solids alone, and 13.60% for evaporating samples alone.
 
     """
   with_tool(() => {

@@ -248,21 +248,36 @@ fn recommendation(survey: Survey, outcome: Outcome) -> Text {
     (" in working rooms", " in any room")
   }
 
-  // The rooms share their weighings, so the bound counts those of just one.
-  risk = unseen_percent(study, outcome.findings[0].comparison.scores[best])
+  // The rooms share their weighings, so the bounds count those of just one.
+  comparison = outcome.findings[0].comparison
+  risk = unseen_percent(study, timed_weighings(comparison.scores[best]))
   """
     Recommended: --filter {candidate.filter} --test {candidate.stability}
     It marked {standing.marked} of {standing.marked + standing.unsettled} weighings{marked_in}, with a mean wait of {overall_mean(standing)} s and no false approval{right_in}.
     It could still be wrong in up to {upper_bound_text(risk)}% of weighings that last {study.bench.duration} (95% confidence). More --weighings narrow that.
+    {bounds_by_kind(study, comparison.trials)}
 
     """
 }
 
-// The highest rate of wrong weighings that could have gone unseen. The 5% risk is shared among the
-// candidates, since with enough of them one would have a clean record by luck.
-fn unseen_percent(study: Study, score: Score) -> F64 {
+// One kind of sample may go wrong far more often than the mix does, so each gets its own bound.
+fn bounds_by_kind(study: Study, trials: [Trial]) -> Text {
+  solids = trials.count(trial => trial.sample.kind is :solid)
+  evaporating = trials.count(trial => trial.sample.kind is :evaporating)
+  if evaporating == 0 {
+    return "That is for solids alone, since no evaporating sample was tried."
+  }
+
+  for_solids = upper_bound_text(unseen_percent(study, solids))
+  for_evaporating = upper_bound_text(unseen_percent(study, evaporating))
+  "That is for a mix of samples. The bound is {for_solids}% for solids alone, and {for_evaporating}% for evaporating samples alone."
+}
+
+// The highest rate of wrong weighings that could have gone unseen in this many. The 5% risk is
+// shared among the candidates, since with enough of them one would have a clean record by luck.
+fn unseen_percent(study: Study, weighings: Int) -> F64 {
   risk = 0.05 / F64(study.candidates.size)
-  100.0 * (1.0 - risk.pow(1.0 / F64(timed_weighings(score))))
+  100.0 * (1.0 - risk.pow(1.0 / F64(weighings)))
 }
 
 // Rounds up, so that the bound still holds as it's printed. It has two decimal places, or as many

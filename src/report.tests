@@ -19,11 +19,9 @@ fn study_of(candidates: Int) -> Study {
 }
 
 // The outcome of a plain run whose first candidate was recommended with this score.
-fn won_with(score: Score) -> Outcome {
+fn won_with(score: Score, trials: [Trial] = []) -> Outcome {
   site = Site { name: "", share: 1, room: still_room() }
-  findings: List<Finding> = [
-    Finding { site, comparison: Comparison { trials: [], scores: [score] } },
-  ]
+  findings: List<Finding> = [Finding { site, comparison: Comparison { trials, scores: [score] } }]
   Outcome { findings, standings: [survey.standing(findings, 0)], recommended: 0 }
 }
 
@@ -73,17 +71,18 @@ test "the summary gives the median, the 95th percentile and the longest wait" {
 
 test "the recommendation gives the number of weighings, the mean wait and the risk" {
   score = Score { waits: [10, 20, 30, 120], unsettled: 0, total_wait: 180, false_approvals: 0 }
-  text = recommendation(Survey.plain(study_of(1)), won_with(score))
+  trials = Study { ..study_of(1), weighings: 4 }.compare().trials
+  text = recommendation(Survey.plain(study_of(1)), won_with(score, trials))
   expect text.lines()[1..] == [
     "It marked 4 of 4 weighings, with a mean wait of 2.25 s and no false approval.",
     "It could still be wrong in up to 52.72% of weighings that last 6s (95% confidence). More --weighings narrow that.",
+    "That is for a mix of samples. The bound is 63.16% for solids alone, and 95.00% for evaporating samples alone.",
   ]
 }
 
 test "a clean record means less when there were more candidates" {
-  score = Score { waits: List.filled(300, 1), unsettled: 0, total_wait: 300, false_approvals: 0 }
-  expect unseen_percent(study_of(1), score).is_near(1.0, 0.01)  // the rule of three
-  expect unseen_percent(study_of(20), score).is_near(2.0, 0.03)
+  expect unseen_percent(study_of(1), 300).is_near(1.0, 0.01)  // the rule of three
+  expect unseen_percent(study_of(20), 300).is_near(2.0, 0.03)
 }
 
 test "a long clean record doesn't promise that the candidate is never wrong" {

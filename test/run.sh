@@ -66,6 +66,7 @@ mean:0.4s:3  trend:0.75s:0  2.66    2.50  3.70     7.00        0      0   50%
 Recommended: --filter mean:0.4s:3 --test trend:0.75s:0
 It marked 900 of 900 weighings, with a mean wait of 2.66 s and no false approval.
 It could still be wrong in up to 0.34% of weighings that last 12s (95% confidence). More --weighings narrow that.
+That is for a mix of samples. The bound is 0.50% for solids alone, and 1.00% for evaporating samples alone.
 END
 cmp expected out
 
