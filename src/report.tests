@@ -98,6 +98,11 @@ test "a long clean record doesn't promise that the candidate is never wrong" {
   expect text.contains("It could still be wrong in up to {percent}% of weighings")
 }
 
+test "a bound that's just above a printed figure is rounded up to the next" {
+  // To more digits, it's 0.00000550000000215%.
+  expect upper_bound_text(unseen_percent(study_of(1), 54_467_858)) == "0.0000056"
+}
+
 type Weighings = Int where 1 <= it <= 1_000_000_000
 type Candidates = Int where 1 <= it <= 1000
 
