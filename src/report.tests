@@ -123,6 +123,23 @@ test "the printed risk is one that the clean record supports" (
   expect F64(candidates) * chance_of_no_mistake(0.9 * rate, weighings) > 0.05
 }
 
+test "a figure isn't printed until there are enough weighings to support it" {
+  candidates = each(1, 2, 3, 16, 250, 1000)
+  study = study_of(candidates)
+
+  // These are all the figures from 0.99% down to 0.00000010%, which takes billions of weighings.
+  for places in 2..=8 {
+    for digits in 10..100 {
+      percent = F64.from_decimal(digits, -places)
+      needed = (0.05 / F64(candidates)).ln() / (-percent / 100.0).log1p()
+      too_few = needed.floor().to_int() else panic("too many weighings")
+      text = upper_bound_text(unseen_percent(study, too_few))
+      expect text.to_float() is some(printed) and printed > percent
+      expect upper_bound_text(unseen_percent(study, too_few + 1)).to_float() == percent
+    }
+  }
+}
+
 fn chance_of_no_mistake(rate: F64, weighings: Int) -> F64 {
   (F64(weighings) * (-rate).log1p()).exp()
 }
