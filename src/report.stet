@@ -277,7 +277,10 @@ fn bounds_by_kind(study: Study, trials: [Trial]) -> Text {
 // shared among the candidates, since with enough of them one would have a clean record by luck.
 fn unseen_percent(study: Study, weighings: Int) -> F64 {
   risk = 0.05 / F64(study.candidates.size)
-  100.0 * (1.0 - risk.pow(1.0 / F64(weighings)))
+
+  // This is 1 - risk^(1 / weighings), without the subtraction that would lose a small rate's
+  // digits.
+  -100.0 * (risk.ln() / F64(weighings)).expm1()
 }
 
 // Rounds up, so that the bound still holds as it's printed. It has two decimal places, or as many
