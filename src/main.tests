@@ -1297,3 +1297,14 @@ test "each bound is the one that the weighings of its own kind support" (
     expect audit.is_bound_for(overall, solids + evaporating, candidates)
   })
 }
+
+// Returns the help on one line, so that a test needn't know where its lines break.
+fn help_text() -> Text { run_command("--help").stdout.words().list().join(" ") }
+
+test "the help says that a default run is a first look, and how to confirm a winner"
+    with scenarios {
+  with_tool(() => {
+    expect help_text().contains("A default run is only a first look")
+    expect help_text().contains("running it alone, on another seed, with a larger -n")
+  })
+}
