@@ -39,6 +39,17 @@ The first confidence bound is for the run's mix of samples, about two solids to 
 
 The exit code is 0 if a candidate is recommended or a trace is printed, 1 if none can be recommended, 2 for a wrong option and 3 if the report or the trace couldn't be written. 100,000 weighings of the built-in candidates take 30 to 45 s on four cores, and 135 MB. Both grow with `-n`, which has no cap, with the number of rooms and with the number of false approvals, and the exit code is 102 if memory runs out.
 
+## Confirming a winner
+
+A default run is only a first look. Its 100 weighings are too few to catch a rare mistake, so its winner depends on the seed. Seeds 1 to 100 give six different winners. Seed 3's is wrong in 1.3% of weighings and seed 1's in 0.08%, yet both read "up to 6.21%".
+
+Confirm a winner by running it alone, on another seed, with a larger `-n`, and with the other options as they were:
+
+    tmp/settle                                                  # recommends this candidate
+    tmp/settle -f mean:0.5s:3 -t band:1s:1 --seed 2 -n 5000     # tries it on new weighings
+
+Here the second run finds four false approvals, all on evaporating samples, and recommends nothing, so that winner isn't confirmed. One that passes is recommended again, with narrower bounds.
+
 ## Candidates
 
 Repeat `-f` and `-t` for as many as you like. The balance takes a reading every 50 ms, so times are multiples of that. A digit is one display step.

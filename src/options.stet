@@ -14,6 +14,9 @@ import ./weighing { Bench, Room, Vibration }
 // seeded weighings. It lists each false approval, and recommends the quickest candidate that had
 // none and showed the mark in every weighing that isn't an overload.
 //
+// A default run is only a first look, since its winner depends on the seed. Confirm a winner by
+// running it alone, on another seed, with a larger -n.
+//
 // A stability test may have a fourth part, a MASS above zero. Its limit is then DIGITS, plus one
 // digit for each whole MASS that the display shows, so band:2s:1:100g allows 1 digit for 40 g and 2
 // for 130 g. The tolerance doesn't grow with the load.

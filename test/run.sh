@@ -28,6 +28,11 @@ expect_exit 0 -n 100 -f mean:0.5s:2 -f mean:0.5s:3 -f lowpass:0.1s:4 -f adaptive
   -t band:0.5s:1 -t band:1s:1 -t band:2s:1 -t trend:2s:1
 cmp defaults out
 
+# README.md's example of confirming that winner finds what the default run missed.
+expect_exit 1 -f mean:0.5s:3 -t band:1s:1 --seed 2 -n 5000
+[ "$(grep -c ' evaporating ' out)" = 4 ]
+grep -q '^mean:0.5s:3  band:1s:1 .* 0  *4  *[0-9]*%$' out
+
 # The weighings run on all cores, and a seed still gives the same report.
 expect_exit 0 -n 2000
 mv out first
