@@ -1308,3 +1308,13 @@ test "the help says that a default run is a first look, and how to confirm a win
     expect help_text().contains("running it alone, on another seed, with a larger -n")
   })
 }
+
+test "the help says what --servo and --damping set, and what they leave out" with scenarios {
+  with_tool(() => {
+    help = help_text()
+    expect not help.contains("the feedback loop's {each("natural frequency", "damping ratio")}")
+    expect help.contains("--servo and --damping set the controller's gains")
+    expect help.contains("leave out the pan's own 2 Hz spring")
+    expect help.contains("a slow servo settles later than its value suggests")
+  })
+}
