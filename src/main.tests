@@ -1318,3 +1318,32 @@ test "the help says what --servo and --damping set, and what they leave out" wit
     expect help.contains("a slow servo settles later than its value suggests")
   })
 }
+
+// Returns the number that follows these words in the help.
+fn help_figure(words: Str) -> F64 {
+  rest = help_text().cut_text("{words} ").1 else panic("the help doesn't say: {words}")
+  rest.cut(' ').0.to_float() else panic("the help has no number after: {words}")
+}
+
+// Returns the coil's error at each reading of a trace, in grams, with no vibration or noise.
+fn coil_errors(options: Str) -> List<F64> {
+  trace = run_command("{options} --vibration 0 --noise 0g -f mean:50ms:1 -t band:50ms:0").stdout
+  trace.lines()[4..].map(line => {
+    [_, load, coil, ..] = line.words().list() else panic("not a row of a trace")
+    (coil.to_float() else panic("not a force")) - (load.to_float() else panic("not a mass"))
+  })
+}
+
+test "a slow servo settles as slowly as the help says, whatever the load" with scenarios {
+  (number, is_heavy) = each((1, false), (2, false), (5, true), (7, false))
+  with_tool(() => {
+    errors = coil_errors("--trace {number} --servo 1 --draft 0g --duration 90s")
+    last_off = errors.find_last_where(error => error.abs() > 0.0001) else panic("it's never off")
+    expect (last_off > 60 * 20) == is_heavy
+
+    // The time constant is measured over the 2 s after that.
+    seconds = 2.0 / (errors[last_off] / errors[last_off + 40]).ln()
+    expect seconds.is_near(help_figure("the coil's error dies away with a time constant of"), 0.01)
+    expect help_text().contains("a load near the capacity takes over a minute")
+  })
+}
