@@ -101,6 +101,10 @@ The confidence bounds hold for each room. They're those of a plain run with the 
 
 The pan is a damped spring between two stops. A PID controller drives a coil of limited force to hold it level, and the coil's force, with electrical noise, is the signal. The bench shakes at three frequencies from 2 to 30 Hz. The air wanders, and each weighing starts with a gust from the door. Of every ten weighings, six are solids, three evaporate and one is an overload. The constants are plausible ones, and weren't fitted to a real balance. NOTES.md has the decisions behind the model.
 
+`--servo` and `--damping` set the controller's gains, and aren't the whole loop's natural frequency and damping ratio. The gains would give the loop those, plus a first-order lag at that frequency, if the pan moved freely and carried half the capacity. They leave out the pan's own 2 Hz spring, its friction and its stops, the coil's limit and the real load. So at the default damping, a slow servo settles later than its value suggests. At `--servo 1`, the coil's error dies away with a time constant of 0.63 s, where 1 Hz and a damping of 0.8 would give 0.2 s. A heavy load first holds the pan on its stop, and at that setting one near the capacity takes over a minute to settle. To see a setting's real response, trace it in a still room:
+
+    tmp/settle --trace 1 --servo 1 --vibration 0 --draft 0g --noise 0g --duration 14s
+
 The model has these limits:
 - A sample stays for `--duration`. Nothing later is judged, and no duration is refused for being short.
 - A weighing starts with the mark off and the test's history empty. A mark that lingers from the empty pan isn't modeled, though on a real balance it could stay lit on a wrong weight as the sample lands.

@@ -28,6 +28,13 @@ import ./weighing { Bench, Room, Vibration }
 // The key share is how much of the work is done there, from 0 to 1000 (1 by default). Any room
 // rules a candidate out by a false approval, but only one with a share above 0 does by a missing
 // mark. Of the rest, the one with the least mean wait, weighted by share, is recommended.
+//
+// --servo and --damping set the controller's gains, to those that would give the loop that natural
+// frequency and damping ratio, plus a lag at that frequency, if the pan moved freely and carried
+// half the capacity. They leave out the pan's own 2 Hz spring, its friction and its stops, the
+// coil's limit and the real load. So at the default damping, a slow servo settles later than its
+// value suggests. At --servo 1, the coil's error dies away with a time constant of 0.63 s and not
+// 0.2 s, and a load near the capacity takes over a minute to settle.
 pub data Options {
   // a filter to try: mean:TIME:PASSES, lowpass:TIME:PASSES or adaptive:TIME:DIGITS
   filters: List<Filter>,
@@ -40,8 +47,8 @@ pub data Options {
   tolerance: Mass?,  // how far off a stable weight may be (default: two steps)
   capacity: Capacity = mass("220g"),  // the heaviest load that isn't an overload
   step: Step = mass("0.1mg"),  // the display step
-  servo: ServoHz = 6.0,  // the feedback loop's natural frequency
-  damping: ServoDamping = 0.8,  // the feedback loop's damping ratio
+  servo: ServoHz = 6.0,  // the frequency that the controller is tuned for
+  damping: ServoDamping = 0.8,  // the damping ratio that the controller is tuned for
   vibration: Vibration = 60.0,  // the bench's RMS acceleration, in micrometers per second squared
   draft: Mass = mass("0.02mg"),  // the air's RMS force on the pan
   noise: Mass = mass("0.1mg"),  // the RMS electrical noise in one reading

@@ -43,8 +43,8 @@ pub type Pan {
   integrator: F64 = 0.0,
 }
 
-// Places the loop's poles at (s + w)(s² + 2·damping·w·s + w²) for this moving mass. A heavier load
-// rings for longer, as it does on a real balance.
+// Would place the loop's poles at (s + w)(s² + 2·damping·w·s + w²) for this moving mass, if it had
+// no spring or friction. A heavier load rings for longer, as it does on a real balance.
 fn tune(design: Design, moving_mass: F64) -> Gains {
   w = tau * design.servo_hz
   inertia = moving_mass / gravity
