@@ -1347,3 +1347,9 @@ test "a slow servo settles as slowly as the help says, whatever the load" with s
     expect help_text().contains("a load near the capacity takes over a minute")
   })
 }
+
+test "the help says that --draft also sets the door's gust" with scenarios {
+  with_tool(() => {
+    expect help_text().contains("--draft also sets the gust from the door")
+  })
+}
