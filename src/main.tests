@@ -1353,3 +1353,22 @@ test "the help says that --draft also sets the door's gust" with scenarios {
     expect help_text().contains("--draft also sets the gust from the door")
   })
 }
+
+test "the air pushes on the pan as hard as the help says, as the gust fades" with scenarios {
+  set_time_limit(120s)
+  with_tool(() => {
+    gust_ratio = help_figure("Its RMS starts at")
+    gust_seconds = help_figure("fades with a time constant of")
+
+    // A fast servo follows the air closely. These weighings are solids, and the draft is a gram.
+    errors = List.filled_by(400, index => {
+      coil_errors("--trace {10 * index + 1} --servo 20 --draft 1g --duration 4s")
+    })
+
+    for tick in [10, 20, 40, 79] {
+      measured = (errors.sum(weighing => weighing[tick].powi(2)) / 400.0).sqrt()
+      gust = gust_ratio * (-0.05 * F64(tick) / gust_seconds).exp()
+      expect (measured / gust.hypot(1.0)).is_near(1.0, 0.1)
+    }
+  })
+}
