@@ -105,6 +105,8 @@ The pan is a damped spring between two stops. A PID controller drives a coil of 
 
     tmp/settle --trace 1 --servo 1 --vibration 0 --draft 0g --noise 0g --duration 14s
 
+`--draft` is the air's RMS force once the door's gust has faded. It also sets that gust, and so does a room's `draft`. The gust is random, up or down, and adds to the draft. Its RMS starts at 20 times the value, and fades with a time constant of 0.7 s. With the default 0.02 mg, the two together have an RMS of 0.4 mg at the start and 0.10 mg at 1 s, and are near 0.02 mg from 3 s on. No option gives a draft without the gust.
+
 The model has these limits:
 - A sample stays for `--duration`. Nothing later is judged, and no duration is refused for being short.
 - A weighing starts with the mark off and the test's history empty. A mark that lingers from the empty pan isn't modeled, though on a real balance it could stay lit on a wrong weight as the sample lands.
@@ -152,5 +154,6 @@ Only tested:
 - How weights and candidates' names are printed, the tables' layout, and what a false approval's row says, including its room, times and weights.
 - The printed means, percentiles and counts, the confidence bounds and the trace, including that each bound still holds once it's rounded. One test works the report's tables and its recommendation out again from the traces of its weighings.
 - The rooms' lines, their printed rows, the printed overall means and the lists of rooms that ruled a candidate out. One test works the three tables and the recommendation out again from a plain run in each room.
+- What `--help` says of a slow servo's settling and of the gust, against traces.
 - That a seed repeats its report, on all cores.
 - That the command gets as far as writing the report, and its exit code.

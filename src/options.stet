@@ -35,6 +35,10 @@ import ./weighing { Bench, Room, Vibration }
 // coil's limit and the real load. So at the default damping, a slow servo settles later than its
 // value suggests. At --servo 1, the coil's error dies away with a time constant of 0.63 s and not
 // 0.2 s, and a load near the capacity takes over a minute to settle.
+//
+// --draft also sets the gust from the door that each weighing begins with, and so does a room's
+// draft. The gust is random, up or down, and adds to the draft. Its RMS starts at 20 times the
+// value, and fades with a time constant of 0.7 s.
 pub data Options {
   // a filter to try: mean:TIME:PASSES, lowpass:TIME:PASSES or adaptive:TIME:DIGITS
   filters: List<Filter>,
@@ -50,7 +54,7 @@ pub data Options {
   servo: ServoHz = 6.0,  // the frequency that the controller is tuned for
   damping: ServoDamping = 0.8,  // the damping ratio that the controller is tuned for
   vibration: Vibration = 60.0,  // the bench's RMS acceleration, in micrometers per second squared
-  draft: Mass = mass("0.02mg"),  // the air's RMS force on the pan
+  draft: Mass = mass("0.02mg"),  // the air's RMS force on the pan, once the gust has faded
   noise: Mass = mass("0.1mg"),  // the RMS electrical noise in one reading
   evaporation: Mass = mass("0.1mg"),  // the most that an evaporating sample loses in a second
   rooms: Rooms,  // a room to try every candidate in: NAME or NAME:KEY=VALUE,KEY=VALUE
