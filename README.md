@@ -135,6 +135,7 @@ The rules under the next three headings are proved, for every run that finishes.
 - In each room, every candidate is judged on the same weighings. A weighing depends only on its number, the balance, the room, the duration and the seed.
 - A weighing's false approvals cover every reading that had the mark while it was wrong, and no other. Each is one whole unbroken run, and names its worst reading.
 - A wait ends at the candidate's first mark, right or wrong. A weighing with no mark counts as its whole duration, and overloads are left out.
+- A candidate's `held` is worked out from the readings from each weighing's first mark to its end, as the percentage that had the mark, rounded down. It's 100% only if no mark ever went off again.
 - Only a candidate that qualifies is recommended. To qualify, it must mark no wrong weight in any room's trials, and must mark every weighing in a working room, overloads aside. A mark on a weighing's last reading counts. It may still be wrong in a run with more or longer weighings, or another seed.
 - If any candidates qualify, the one with the least overall mean is recommended, and the first in a tie.
 
@@ -152,7 +153,7 @@ Only tested:
 - The spread of the samples, how they evaporate, and the strength and timing of each disturbance.
 - The filters and the trend test, against plain versions, and which way a reading halfway between two steps rounds.
 - How weights and candidates' names are printed, the tables' layout, and what a false approval's row says, including its room, times and weights.
-- The printed means, percentiles and counts, the confidence bounds and the trace, including that each bound still holds once it's rounded. One test works the report's tables and its recommendation out again from the traces of its weighings.
+- The printed means, percentiles, counts and `held`, the confidence bounds and the trace, including that each bound still holds once it's rounded. One test works the report's tables and its recommendation out again from the traces of its weighings.
 - The rooms' lines, their printed rows, the printed overall means and the lists of rooms that ruled a candidate out. One test works the three tables and the recommendation out again from a plain run in each room.
 - What `--help` says of a slow servo's settling and of the gust, against traces.
 - That a seed repeats its report, on all cores.

@@ -10,7 +10,7 @@ pub data FalseApproval { first_tick: Int, last_tick: Int, worst: WrongReading }
 
 pub data Verdict {
   first_stable_tick: Int?,
-  lapses: Int = 0,  // readings after the first mark that had no mark
+  lapses: Size = 0,  // readings after the first mark that had no mark
   false_approvals: List<FalseApproval>,
 }
 
@@ -21,6 +21,15 @@ pub fn WrongReading.error(self) -> Int { @shown - @true_load }
 pub spec fn approves_wrongly(shown: Display, true_load: Int, tolerance: Mass) -> Bool {
   shown is :stable(weight)
     and not (true_load - tolerance.nanograms <= weight <= true_load + tolerance.nanograms)
+}
+
+// Once a reading has had the mark, so does every later one.
+pub spec fn stays_on(displays: [Display]) -> Bool {
+  every later, shown in displays {
+    every earlier in 0..later {
+      if displays[earlier] is :stable(_) { shown is :stable(_) }
+    }
+  }
 }
 
 spec fn covers(approvals: [FalseApproval], tick: Int) -> Bool {
@@ -114,6 +123,15 @@ pub fn judge(displays: [Display], true_loads: [Int], tolerance: Mass) -> Verdict
       and every tick in 0..first { displays[tick] is not :stable(_) }
     none => every shown in displays { shown is not :stable(_) }
   }
+
+  // Each later reading with no mark is a lapse.
+  claim if result.first_stable_tick is some(first) {
+    result.lapses == displays[first..].count(shown => shown is not :stable(_))
+  } else {
+    result.lapses == 0
+  }
+
+  claim (result.lapses == 0) == stays_on(displays)
 
   first_stable_tick = displays.find_where(shown => shown is :stable(_))
   since_mark = displays[(first_stable_tick else displays.size)..]

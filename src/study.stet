@@ -1,7 +1,7 @@
 // Runs every candidate on the same weighings in one room, and scores them.
 import parallel
 import ./display { Candidate, Display, Step }
-import ./judge { Verdict, approves_wrongly }
+import ./judge { Verdict, approves_wrongly, stays_on }
 import ./stability
 import ./units { Mass }
 import ./weighing { Bench, Kind, Sample, Weighing }
@@ -20,10 +20,17 @@ pub data Study {
 pub data Trial { sample: Sample, verdicts: List<Verdict> }
 
 // The readings from each weighing's first mark to its end, and how many of those had no mark.
-pub data Hold { readings: Int = 0, lapses: Int = 0 }
+pub data Hold { readings: Size = 0, lapses: Size = 0 }
 
 // The percentage of the readings that had the mark, rounded down. It's none if no mark ever came.
 pub fn Hold.percent(self) -> Int? {
+  claim (result is none) == (@readings == 0)
+  claim if result is some(percent) and @lapses <= @readings {
+    percent * @readings <= 100 * (@readings - @lapses) < (percent + 1) * @readings
+  }
+
+  claim if result == 100 { @lapses == 0 }
+
   if @readings == 0 { none } else { 100 * (@readings - @lapses) / @readings }
 }
 
@@ -112,11 +119,16 @@ spec fn first_mark(study: Study, candidate: Candidate, recorded: Weighing) -> In
   study.displays(candidate, recorded).find_where(shown => shown is :stable(_))
 }
 
+spec fn keeps_its_mark(study: Study, candidate: Candidate, recorded: Weighing) -> Bool {
+  stays_on(study.displays(candidate, recorded))
+}
+
 fn Study.verdict(self, candidate: Candidate, recorded: Weighing) -> Verdict {
   // It's what this candidate showed that's judged, against the true load and the study's tolerance.
   claim result == judge.judge(@displays(candidate, recorded), recorded.true_loads, @tolerance)
   claim result.false_approvals.is_empty() == is_never_wrong(self, candidate, recorded)
   claim result.first_stable_tick == first_mark(self, candidate, recorded)
+  claim (result.lapses == 0) == keeps_its_mark(self, candidate, recorded)
 
   judge.judge(@displays(candidate, recorded), recorded.true_loads, @tolerance)
 }
@@ -130,6 +142,7 @@ spec fn sums_up(trial: Trial, study: Study, at: Int, number: Int) -> Bool {
     and trial.verdicts[at].first_stable_tick == first_mark(study, study.candidates[at], recorded)
     and trial.verdicts[at].false_approvals.is_empty()
       == is_never_wrong(study, study.candidates[at], recorded)
+    and (trial.verdicts[at].lapses == 0) == keeps_its_mark(study, study.candidates[at], recorded)
 }
 
 fn Study.run_trial(self, number: Int) -> Trial {
@@ -187,14 +200,20 @@ fn score(trials: [Trial], at: Int, duration_ticks: Int) -> Score {
       == trials.count(trial => trial.sample.kind is not :overload)
   }
 
+  // The hold pools the readings from each first mark on, that one included.
+  claim result.hold.readings
+    == trials.sum(trial => if trial.mark(at) is some(tick) { duration_ticks - tick } else { 0 })
+  claim result.hold.lapses == trials.sum(trial => trial.verdicts[at].lapses)
+  claim (result.hold.lapses == 0) == every trial in trials { trial.verdicts[at].lapses == 0 }
+
   var waits = List<Int>(), unsettled = 0, false_approvals = 0, hold = Hold {}
   for trial in trials {
     verdict = trial.verdicts[at]
     false_approvals += verdict.false_approvals.size
+    hold.lapses += verdict.lapses
     if verdict.first_stable_tick is some(tick) {
       waits.push(tick + 1)
       hold.readings += duration_ticks - tick
-      hold.lapses += verdict.lapses
     } else if trial.sample.kind is not :overload {
       unsettled += 1
     }
@@ -230,6 +249,13 @@ pub spec fn leaves_nobody_waiting(study: Study, candidate: Candidate) -> Bool {
   }
 }
 
+// In no weighing did the candidate's mark go off again once it had come.
+spec fn never_flickers(study: Study, candidate: Candidate) -> Bool {
+  every index in 0..study.weighings {
+    keeps_its_mark(study, candidate, weighing.simulate(study.bench, index + 1))
+  }
+}
+
 // Every tenth weighing is an overload, which isn't timed.
 pub spec fn timed_count(weighings: Int) -> Int { weighings - weighings / 10 }
 
@@ -251,6 +277,7 @@ fn Study.score_candidate(self, trials: [Trial], at: Int) -> Score {
   claim result.total_wait == total_wait(trials, at, @bench.duration.ticks)
   claim (result.false_approvals == 0) == is_always_right(self, @candidates[at])
   claim (result.unsettled == 0) == marks_every_weighing(self, @candidates[at])
+  claim (result.hold.lapses == 0) == never_flickers(self, @candidates[at])
 
   score(trials, at, @bench.duration.ticks)
 }
@@ -297,6 +324,11 @@ pub fn Study.compare(self) -> Comparison uses nothing {
 
   claim every at, each_score in result.scores {
     if each_score.unsettled == 0 { leaves_nobody_waiting(self, @candidates[at]) }
+  }
+
+  // A mark that ever went off again can't pass for one that always held.
+  claim every at, each_score in result.scores {
+    if each_score.hold.percent() == 100 { never_flickers(self, @candidates[at]) }
   }
 
   trials = parallel.filled_by(@weighings, index => @run_trial(index + 1))
