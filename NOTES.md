@@ -16,7 +16,7 @@ None.
 10. A test with a MASS marks every reading that the same test without it marks.
 11. A test's MASS counts the displayed weight at the reading being decided.
 12. `held` agrees with the marks in the traces, and reads `100%` only if no mark ever went off again. It doesn't affect the recommendation.
-13. No printed bound is lower than its exact value.
+13. No printed confidence bound is lower than its exact value.
 
 ## Other rules
 - A sample stays for `--duration`. Nothing later is judged, and no duration is refused for being short.

@@ -37,7 +37,7 @@ A false approval is an unbroken run of readings that had the mark while they wer
 
 The first confidence bound is for the run's mix of samples, about two solids to each that evaporates. One kind may go wrong far more often than the mix does, so the last line gives a bound for each, from the number of weighings of that kind. If you weigh solvents, go by the one for evaporating samples. With `-n 1` or `-n 2` none is tried, and the line says so. Each bound has its own 95%, so the confidence that all three hold at once may be lower. Each is for the model's spread of loads and evaporation rates, where light loads are commoner and the rates are spread evenly from zero to `--evaporation`. Samples that are all heavy, or all at the top rate, may be wrong more often.
 
-The exit code is 0 if a candidate is recommended or a trace is printed, 1 if none can be recommended, 2 for a wrong option and 3 if the report or the trace couldn't be written. 100,000 weighings of the built-in candidates take 30 to 45 s on four cores, and 135 MB. Both grow with `-n`, which has no cap, with the number of rooms and with the number of false approvals, and the exit code is 102 if memory runs out.
+The exit code is 0 if a candidate is recommended or a trace is printed, 1 if none can be recommended, 2 for a wrong option and 3 if the report or the trace couldn't be written. 100,000 weighings of the built-in candidates take 30 to 45 s on four cores, and 145 MB. Both grow with `-n`, which has no cap, with the number of rooms and with the number of false approvals, and the exit code is 102 if memory runs out.
 
 ## Confirming a winner
 
