@@ -3,14 +3,27 @@ import decimal
 import server/scenarios { CommandResult, run_command }
 import ./audit
 
-fn with_tool(scene: fn()) { scenarios.run(main, autostart: false, scene) }
+with scenarios
+
+// Runs the command on a new machine.
+fn settle(arguments: Str) -> CommandResult {
+  var result = CommandResult {}
+  scenarios.run(main, autostart: false, () => { result = run_command(arguments) })
+  result
+}
+
+// What a run gives if it prints this text, and recommends a candidate or is a trace.
+fn success(stdout: Str) -> CommandResult { CommandResult { stdout } }
+
+// What a run gives if it prints this report, and can't recommend any candidate.
+fn no_winner(stdout: Str) -> CommandResult { CommandResult { exit_code: 1, stdout } }
 
 fn refusal(message: Str) -> CommandResult {
   CommandResult { exit_code: 2, stderr: "settle: {message} (see --help)\n" }
 }
 
-test "the report lists false approvals, then waits, then the recommendation" with scenarios {
-  expected = """
+test "the report lists false approvals, then waits, then the recommendation" {
+  expect settle("-n 3 -f mean:0.5s:2 -t band:50ms:100 -t band:1s:1 -t band:20s:1") == success("""
     Balance: 220g in steps of 0.1mg, servo 6 Hz, damping 0.8
     Room:    vibration 60 um/s^2, draft 0.02mg, noise 0.1mg, evaporation up to 0.1mg/s
     Trials:  3 weighings of 12s from seed 1, with a tolerance of 0.2mg
@@ -32,25 +45,19 @@ test "the report lists false approvals, then waits, then the recommendation" wit
     It could still be wrong in up to 74.46% of weighings that last 12s (95% confidence). More --weighings narrow that.
     That is for a mix of samples. The bound is 87.10% for solids alone, and 98.34% for evaporating samples alone.
 
-    """
-  with_tool(() => {
-    expect run_command("-n 3 -f mean:0.5s:2 -t band:50ms:100 -t band:1s:1 -t band:20s:1")
-      == CommandResult { stdout: expected }
-  })
+    """)
 }
 
-test "the exit code is 1 if no candidate can be recommended" with scenarios {
-  with_tool(() => {
-    result = run_command("-n 3 -f mean:0.5s:2 -t band:50ms:100 -t band:20s:1")
-    expect result.exit_code == 1
-    expect result.stdout.ends_with(
-      "Recommended: none. Every candidate approved a wrong reading or left a weighing without the mark.\n"
-    )
-  })
+test "the exit code is 1 if no candidate can be recommended" {
+  result = settle("-n 3 -f mean:0.5s:2 -t band:50ms:100 -t band:20s:1")
+  expect result.exit_code == 1
+  expect result.stdout.ends_with(
+    "Recommended: none. Every candidate approved a wrong reading or left a weighing without the mark.\n"
+  )
 }
 
-test "a candidate doesn't win on a wait that was cut short" with scenarios {
-  expected = """
+test "a candidate doesn't win on a wait that was cut short" {
+  expect settle("--tolerance 0.3mg -f mean:0.5s:2 -f mean:0.5s:3 -t band:1s:1") == success("""
     Balance: 220g in steps of 0.1mg, servo 6 Hz, damping 0.8
     Room:    vibration 60 um/s^2, draft 0.02mg, noise 0.1mg, evaporation up to 0.1mg/s
     Trials:  100 weighings of 12s from seed 1, with a tolerance of 0.3mg
@@ -67,41 +74,33 @@ test "a candidate doesn't win on a wait that was cut short" with scenarios {
     It could still be wrong in up to 4.02% of weighings that last 12s (95% confidence). More --weighings narrow that.
     That is for a mix of samples. The bound is 5.97% for solids alone, and 11.58% for evaporating samples alone.
 
-    """
-  with_tool(() => {
-    expect run_command("--tolerance 0.3mg -f mean:0.5s:2 -f mean:0.5s:3 -t band:1s:1")
-      == CommandResult { stdout: expected }
-  })
+    """)
 }
 
-test "a longer watch finds the wait that was cut short, and the same winner" with scenarios {
-  expected = """
-    Balance: 220g in steps of 0.1mg, servo 6 Hz, damping 0.8
-    Room:    vibration 60 um/s^2, draft 0.02mg, noise 0.1mg, evaporation up to 0.1mg/s
-    Trials:  100 weighings of 60s from seed 1, with a tolerance of 0.3mg
+test "a longer watch finds the wait that was cut short, and the same winner" {
+  expect settle("--tolerance 0.3mg -f mean:0.5s:2 -f mean:0.5s:3 -t band:1s:1 --duration 60s")
+    == success("""
+      Balance: 220g in steps of 0.1mg, servo 6 Hz, damping 0.8
+      Room:    vibration 60 um/s^2, draft 0.02mg, noise 0.1mg, evaporation up to 0.1mg/s
+      Trials:  100 weighings of 60s from seed 1, with a tolerance of 0.3mg
 
-    False approvals: none
+      False approvals: none
 
-    Seconds until the stable mark, leaving out overloads:
-    filter       test       mean  median   95%  longest  no mark  false  held
-    mean:0.5s:2  band:1s:1  2.88    2.45  3.00    34.80        0      0   90%
-    mean:0.5s:3  band:1s:1  2.81    2.80  3.00     3.25        0      0   98%
+      Seconds until the stable mark, leaving out overloads:
+      filter       test       mean  median   95%  longest  no mark  false  held
+      mean:0.5s:2  band:1s:1  2.88    2.45  3.00    34.80        0      0   90%
+      mean:0.5s:3  band:1s:1  2.81    2.80  3.00     3.25        0      0   98%
 
-    Recommended: --filter mean:0.5s:3 --test band:1s:1
-    It marked 90 of 90 weighings, with a mean wait of 2.81 s and no false approval.
-    It could still be wrong in up to 4.02% of weighings that last 60s (95% confidence). More --weighings narrow that.
-    That is for a mix of samples. The bound is 5.97% for solids alone, and 11.58% for evaporating samples alone.
+      Recommended: --filter mean:0.5s:3 --test band:1s:1
+      It marked 90 of 90 weighings, with a mean wait of 2.81 s and no false approval.
+      It could still be wrong in up to 4.02% of weighings that last 60s (95% confidence). More --weighings narrow that.
+      That is for a mix of samples. The bound is 5.97% for solids alone, and 11.58% for evaporating samples alone.
 
-    """
-  with_tool(() => {
-    expect run_command(
-      "--tolerance 0.3mg -f mean:0.5s:2 -f mean:0.5s:3 -t band:1s:1 --duration 60s"
-    ) == CommandResult { stdout: expected }
-  })
+      """)
 }
 
-test "a candidate that hardly ever marks isn't recommended" with scenarios {
-  expected = """
+test "a candidate that hardly ever marks isn't recommended" {
+  expect settle("--duration 1.3s -f adaptive:1.5s:50 -t band:0.5s:1") == no_winner("""
     Balance: 220g in steps of 0.1mg, servo 6 Hz, damping 0.8
     Room:    vibration 60 um/s^2, draft 0.02mg, noise 0.1mg, evaporation up to 0.1mg/s
     Trials:  100 weighings of 1.3s from seed 1, with a tolerance of 0.2mg
@@ -114,15 +113,11 @@ test "a candidate that hardly ever marks isn't recommended" with scenarios {
 
     Recommended: none. Every candidate approved a wrong reading or left a weighing without the mark.
 
-    """
-  with_tool(() => {
-    expect run_command("--duration 1.3s -f adaptive:1.5s:50 -t band:0.5s:1")
-      == CommandResult { exit_code: 1, stdout: expected }
-  })
+    """)
 }
 
-test "a mark on a weighing's last reading counts" with scenarios {
-  expected = """
+test "a mark on a weighing's last reading counts" {
+  expect settle("--seed 14 -n 20 --duration 3.1s -f mean:0.5s:3 -t band:1s:1") == success("""
     Balance: 220g in steps of 0.1mg, servo 6 Hz, damping 0.8
     Room:    vibration 60 um/s^2, draft 0.02mg, noise 0.1mg, evaporation up to 0.1mg/s
     Trials:  20 weighings of 3.1s from seed 14, with a tolerance of 0.2mg
@@ -138,16 +133,11 @@ test "a mark on a weighing's last reading counts" with scenarios {
     It could still be wrong in up to 15.34% of weighings that last 3.1s (95% confidence). More --weighings narrow that.
     That is for a mix of samples. The bound is 22.10% for solids alone, and 39.31% for evaporating samples alone.
 
-    """
-  with_tool(() => {
-    expect run_command("--seed 14 -n 20 --duration 3.1s -f mean:0.5s:3 -t band:1s:1")
-      == CommandResult { stdout: expected }
-  })
+    """)
 }
 
-test "a candidate that misses one mark by one reading keeps its row, but isn't recommended"
-    with scenarios {
-  expected = """
+test "a candidate that misses one mark by one reading keeps its row, but isn't recommended" {
+  expect settle("--seed 14 -n 20 --duration 3.05s -f mean:0.5s:3 -t band:1s:1") == no_winner("""
     Balance: 220g in steps of 0.1mg, servo 6 Hz, damping 0.8
     Room:    vibration 60 um/s^2, draft 0.02mg, noise 0.1mg, evaporation up to 0.1mg/s
     Trials:  20 weighings of 3.05s from seed 14, with a tolerance of 0.2mg
@@ -160,15 +150,11 @@ test "a candidate that misses one mark by one reading keeps its row, but isn't r
 
     Recommended: none. Every candidate approved a wrong reading or left a weighing without the mark.
 
-    """
-  with_tool(() => {
-    expect run_command("--seed 14 -n 20 --duration 3.05s -f mean:0.5s:3 -t band:1s:1")
-      == CommandResult { exit_code: 1, stdout: expected }
-  })
+    """)
 }
 
-test "none is recommended if one candidate is wrong and the other misses a mark" with scenarios {
-  expected = """
+test "none is recommended if one candidate is wrong and the other misses a mark" {
+  expect settle("-f mean:0.5s:2 -t band:0.5s:1 -t band:1s:1") == no_winner("""
     Balance: 220g in steps of 0.1mg, servo 6 Hz, damping 0.8
     Room:    vibration 60 um/s^2, draft 0.02mg, noise 0.1mg, evaporation up to 0.1mg/s
     Trials:  100 weighings of 12s from seed 1, with a tolerance of 0.2mg
@@ -185,79 +171,66 @@ test "none is recommended if one candidate is wrong and the other misses a mark"
 
     Recommended: none. Every candidate approved a wrong reading or left a weighing without the mark.
 
-    """
-  with_tool(() => {
-    expect run_command("-f mean:0.5s:2 -t band:0.5s:1 -t band:1s:1")
-      == CommandResult { exit_code: 1, stdout: expected }
-  })
+    """)
 }
 
-test "the quickest candidate that's never wrong and misses no mark is recommended" with scenarios {
-  expected = """
-    Balance: 220g in steps of 0.1mg, servo 6 Hz, damping 0.8
-    Room:    vibration 60 um/s^2, draft 0.02mg, noise 0.1mg, evaporation up to 0.1mg/s
-    Trials:  100 weighings of 12s from seed 1, with a tolerance of 0.2mg
+test "the quickest candidate that's never wrong and misses no mark is recommended" {
+  expect settle("-f mean:0.5s:2 -f mean:0.5s:3 -t band:0.5s:1 -t band:1s:1 -t trend:2s:1")
+    == success("""
+      Balance: 220g in steps of 0.1mg, servo 6 Hz, damping 0.8
+      Room:    vibration 60 um/s^2, draft 0.02mg, noise 0.1mg, evaporation up to 0.1mg/s
+      Trials:  100 weighings of 12s from seed 1, with a tolerance of 0.2mg
 
-    False approvals, each with its worst reading:
-    filter       test         weighing  sample       from s  to s  shown g        true g   error mg
-    mean:0.5s:2  band:0.5s:1        26  evaporating    2.25  2.30   3.9598   3.959590983  +0.209017
-    mean:0.5s:2  band:0.5s:1        45  solid          1.80  1.90  14.5713  14.571082932  +0.217068
-    mean:0.5s:3  band:0.5s:1        26  evaporating    2.25  2.45   3.9598   3.959577194  +0.222806
+      False approvals, each with its worst reading:
+      filter       test         weighing  sample       from s  to s  shown g        true g   error mg
+      mean:0.5s:2  band:0.5s:1        26  evaporating    2.25  2.30   3.9598   3.959590983  +0.209017
+      mean:0.5s:2  band:0.5s:1        45  solid          1.80  1.90  14.5713  14.571082932  +0.217068
+      mean:0.5s:3  band:0.5s:1        26  evaporating    2.25  2.45   3.9598   3.959577194  +0.222806
 
-    Seconds until the stable mark, leaving out overloads:
-    filter       test          mean  median   95%  longest  no mark  false  held
-    mean:0.5s:2  band:0.5s:1   1.96    1.95  2.15     4.20        0      2   96%
-    mean:0.5s:2  band:1s:1    >2.63    2.45  3.00   >12.00        1      0   91%
-    mean:0.5s:2  trend:2s:1    3.66    3.40  6.15    11.35        0      0   77%
-    mean:0.5s:3  band:0.5s:1   2.30    2.30  2.45     2.50        0      1   99%
-    mean:0.5s:3  band:1s:1     2.81    2.80  3.00     3.25        0      0   98%
-    mean:0.5s:3  trend:2s:1   >3.94    3.80  4.95   >12.00        1      0   71%
+      Seconds until the stable mark, leaving out overloads:
+      filter       test          mean  median   95%  longest  no mark  false  held
+      mean:0.5s:2  band:0.5s:1   1.96    1.95  2.15     4.20        0      2   96%
+      mean:0.5s:2  band:1s:1    >2.63    2.45  3.00   >12.00        1      0   91%
+      mean:0.5s:2  trend:2s:1    3.66    3.40  6.15    11.35        0      0   77%
+      mean:0.5s:3  band:0.5s:1   2.30    2.30  2.45     2.50        0      1   99%
+      mean:0.5s:3  band:1s:1     2.81    2.80  3.00     3.25        0      0   98%
+      mean:0.5s:3  trend:2s:1   >3.94    3.80  4.95   >12.00        1      0   71%
 
-    Recommended: --filter mean:0.5s:3 --test band:1s:1
-    It marked 90 of 90 weighings, with a mean wait of 2.81 s and no false approval.
-    It could still be wrong in up to 5.19% of weighings that last 12s (95% confidence). More --weighings narrow that.
-    That is for a mix of samples. The bound is 7.67% for solids alone, and 14.76% for evaporating samples alone.
+      Recommended: --filter mean:0.5s:3 --test band:1s:1
+      It marked 90 of 90 weighings, with a mean wait of 2.81 s and no false approval.
+      It could still be wrong in up to 5.19% of weighings that last 12s (95% confidence). More --weighings narrow that.
+      That is for a mix of samples. The bound is 7.67% for solids alone, and 14.76% for evaporating samples alone.
 
-    """
-  with_tool(() => {
-    expect run_command("-f mean:0.5s:2 -f mean:0.5s:3 -t band:0.5s:1 -t band:1s:1 -t trend:2s:1")
-      == CommandResult { stdout: expected }
-  })
+      """)
 }
 
-test "a false approval is listed however long it lasts" with scenarios {
+test "a false approval is listed however long it lasts" {
   room = "--vibration 0 --draft 0g --noise 0g"
-  with_tool(() => {
-    result = run_command("{room} -n 1 --step 1g --tolerance 0.1g -f mean:50ms:1 -t band:1s:0")
-    expect result.exit_code == 1
-    expect result.stdout.lines()[6].words().list().join(" ")
-      == "mean:0.05s:1 band:1s:0 1 solid 1.40 12.00 16 16.240286381 -240.286381"
-  })
+  result = settle("{room} -n 1 --step 1g --tolerance 0.1g -f mean:50ms:1 -t band:1s:0")
+  expect result.exit_code == 1
+  expect result.stdout.lines()[6].words().list().join(" ")
+    == "mean:0.05s:1 band:1s:0 1 solid 1.40 12.00 16 16.240286381 -240.286381"
 }
 
-test "a mean that's marked as longer is below the one that a longer watch finds" with scenarios {
+test "a mean that's marked as longer is below the one that a longer watch finds" {
   // One weighing's mark comes at 3.10 s, and the 18 waits then add up to 50.9 s, or 2.828 s each.
   options = "--seed 14 -n 20 -f mean:0.5s:3 -t band:1s:1"
-  with_tool(() => {
-    expect run_command("{options} --duration 3.1s").stdout.contains("a mean wait of 2.83 s")
-    expect run_command("{options} --duration 3.05s").stdout.contains("band:1s:1  >2.82  ")
-  })
+  expect settle("{options} --duration 3.1s").stdout.contains("a mean wait of 2.83 s")
+  expect settle("{options} --duration 3.05s").stdout.contains("band:1s:1  >2.82  ")
 }
 
-test "every option reaches the study" with scenarios {
+test "every option reaches the study" {
   balance = "--capacity 3kg --step 10mg --servo 4.5 --damping 1"
   room = "--vibration 5 --draft 1mg --noise 2mg --evaporation 3mg"
-  with_tool(() => {
-    expect run_command("{balance} {room} -n 1 --seed -4 --duration 5s").stdout.lines()[..3] == [
-      "Balance: 3000g in steps of 10mg, servo 4.5 Hz, damping 1",
-      "Room:    vibration 5 um/s^2, draft 1mg, noise 2mg, evaporation up to 3mg/s",
-      "Trials:  1 weighing of 5s from seed -4, with a tolerance of 20mg",
-    ]
-    expect run_command("-n 1 --tolerance 7mg").stdout.contains("with a tolerance of 7mg\n")
-  })
+  expect settle("{balance} {room} -n 1 --seed -4 --duration 5s").stdout.lines()[..3] == [
+    "Balance: 3000g in steps of 10mg, servo 4.5 Hz, damping 1",
+    "Room:    vibration 5 um/s^2, draft 1mg, noise 2mg, evaporation up to 3mg/s",
+    "Trials:  1 weighing of 5s from seed -4, with a tolerance of 20mg",
+  ]
+  expect settle("-n 1 --tolerance 7mg").stdout.contains("with a tolerance of 7mg\n")
 }
 
-test "each option of the balance and the room changes the coil's signal" with scenarios {
+test "each option of the balance and the room changes the coil's signal" {
   option = each(
     "--capacity 200g",
     "--servo 5",
@@ -268,96 +241,77 @@ test "each option of the balance and the room changes the coil's signal" with sc
     "--evaporation 1mg",
     "--seed 2",
   )
-  with_tool(() => {
-    signals = ["", option].map(options => {
-      lines =
-        run_command("{options} --trace 3 --duration 1s -f mean:1s:1 -t band:1s:1").stdout.lines()
-      lines[4..].map(line => "{line.words().list()[2]}")
-    })
-
-    expect signals[0].size == 20 and signals[1].size == 20
-    expect signals[0] != signals[1]
+  signals = ["", option].map(options => {
+    lines = settle("{options} --trace 3 --duration 1s -f mean:1s:1 -t band:1s:1").stdout.lines()
+    lines[4..].map(line => "{line.words().list()[2]}")
   })
+
+  expect signals[0].size == 20 and signals[1].size == 20
+  expect signals[0] != signals[1]
 }
 
-test "the built-in filters or tests stand in for whichever weren't given" with scenarios {
+test "the built-in filters or tests stand in for whichever weren't given" {
   (options, count) = each(("", 16), ("-f mean:1s:1", 4), ("-t band:3s:1", 4))
-  with_tool(() => {
-    lines = run_command("{options} -n 1 --duration 50ms").stdout.lines()
-    rows = lines.filter(line => line.contains(">0.05"))
-    expect rows.size == count and Set.of(rows.map(row => "{row}")).size == count
-    if options.cut(' ').1 is some(name) { expect rows.all(row => row.contains(name)) }
-  })
+  lines = settle("{options} -n 1 --duration 50ms").stdout.lines()
+  rows = lines.filter(line => line.contains(">0.05"))
+  expect rows.size == count and Set.of(rows.map(row => "{row}")).size == count
+  if options.cut(' ').1 is some(name) { expect rows.all(row => row.contains(name)) }
 }
 
-test "options that are out of range are refused" with scenarios {
-  with_tool(() => {
-    expect run_command("--step 0g") == refusal("--step: must be more than zero")
-    expect run_command("--step 200g") == refusal("--capacity must be at least two steps")
-    expect run_command("--servo 50") == refusal("--servo: must be from 1 to 20")
-    expect run_command("--damping 0") == refusal("--damping: must be from 0.3 to 2")
-    expect run_command("--servo {each("0.99", "20.01")}")
-      == refusal("--servo: must be from 1 to 20")
-    expect run_command("--damping {each("0.29", "2.01")}")
-      == refusal("--damping: must be from 0.3 to 2")
-    expect run_command("--vibration {each("-1", "1000001")}")
-      == refusal("--vibration: must be from 0 to 1000000")
-    expect run_command("-n 0") == refusal("--weighings: must be at least 1")
-    expect run_command("-t band:1s") == refusal(
-      "--test must be band:TIME:DIGITS or trend:TIME:DIGITS, with a time in steps of 50ms, and may end in :MASS, a mass above zero such as 100g"
-    )
-  })
+test "options that are out of range are refused" {
+  expect settle("--step 0g") == refusal("--step: must be more than zero")
+  expect settle("--step 200g") == refusal("--capacity must be at least two steps")
+  expect settle("--servo 50") == refusal("--servo: must be from 1 to 20")
+  expect settle("--damping 0") == refusal("--damping: must be from 0.3 to 2")
+  expect settle("--servo {each("0.99", "20.01")}") == refusal("--servo: must be from 1 to 20")
+  expect settle("--damping {each("0.29", "2.01")}") == refusal("--damping: must be from 0.3 to 2")
+  expect settle("--vibration {each("-1", "1000001")}")
+    == refusal("--vibration: must be from 0 to 1000000")
+  expect settle("-n 0") == refusal("--weighings: must be at least 1")
+  expect settle("-t band:1s") == refusal(
+    "--test must be band:TIME:DIGITS or trend:TIME:DIGITS, with a time in steps of 50ms, and may end in :MASS, a mass above zero such as 100g"
+  )
 }
 
-test "a trace shows the same false approval as the report" with scenarios {
-  with_tool(() => {
-    lines = run_command("--trace 2 -f mean:0.5s:2 -t band:50ms:100 -t band:1s:1").stdout
-      .lines()
-      .map(line => line.words().list().join(" "))
-    expect lines.size == 4 + 240
-    expect lines[2..4] == ["mean:0.5s:2 mean:0.5s:2", "s true g coil g band:0.05s:100 band:1s:1"]
-    wrong = lines[4..].filter(line => line.contains("!"))
-    expect wrong.map(line => line.first_bytes(4)) == ["1.30", "1.35", "1.40"]
-    expect wrong[0].starts_with("1.30 38.890948306 ")
-    expect wrong[0].ends_with(" ! 38.8847 38.8847")
-    expect lines[243].ends_with(" * 38.8910 * 38.8910")
-  })
+test "a trace shows the same false approval as the report" {
+  lines = settle("--trace 2 -f mean:0.5s:2 -t band:50ms:100 -t band:1s:1").stdout
+    .lines()
+    .map(line => line.words().list().join(" "))
+  expect lines.size == 4 + 240
+  expect lines[2..4] == ["mean:0.5s:2 mean:0.5s:2", "s true g coil g band:0.05s:100 band:1s:1"]
+  wrong = lines[4..].filter(line => line.contains("!"))
+  expect wrong.map(line => line.first_bytes(4)) == ["1.30", "1.35", "1.40"]
+  expect wrong[0].starts_with("1.30 38.890948306 ")
+  expect wrong[0].ends_with(" ! 38.8847 38.8847")
+  expect lines[243].ends_with(" * 38.8910 * 38.8910")
 }
 
-test "a false approval late in a long study can be traced by its number" with scenarios {
+test "a false approval late in a long study can be traced by its number" {
   options = "--duration 0.1s -f mean:50ms:1 -t band:50ms:99999999"
-  with_tool(() => {
-    report = run_command("{options} -n 1203").stdout
-    listed = table_rows(report, "False approvals,").map(row => row.words().list())
-    expect listed.size == 1203 - 120  // all but the overloads
-    trace = audit.read_trace(run_command("{options} --trace 1203").stdout)
-    expect trace.false_approvals(200_000) == [listed[listed.size - 1][2..].join(" ")]
-  })
+  report = settle("{options} -n 1203").stdout
+  listed = table_rows(report, "False approvals,").map(row => row.words().list())
+  expect listed.size == 1203 - 120  // all but the overloads
+  trace = audit.read_trace(settle("{options} --trace 1203").stdout)
+  expect trace.false_approvals(200_000) == [listed[listed.size - 1][2..].join(" ")]
 }
 
-test "in a still room, a trace's coil column ends at the true load" with scenarios {
-  with_tool(() => {
-    lines = run_command("--vibration 0 --draft 0g --noise 0g --trace 1").stdout.lines()
-    expect lines[243].words().list()[..3] == ["12.00", "16.240286381", "16.240286381"]
-  })
+test "in a still room, a trace's coil column ends at the true load" {
+  lines = settle("--vibration 0 --draft 0g --noise 0g --trace 1").stdout.lines()
+  expect lines[243].words().list()[..3] == ["12.00", "16.240286381", "16.240286381"]
 }
 
-test "a trace of an overload shows no weight and no mark" with scenarios {
-  with_tool(() => {
-    result = run_command("--trace 10 -f mean:50ms:1 -t band:50ms:99999999")
-    expect result.stdout.lines()[4..].count(line => line.ends_with(" overload")) == 240
-  })
+test "a trace of an overload shows no weight and no mark" {
+  result = settle("--trace 10 -f mean:50ms:1 -t band:50ms:99999999")
+  expect result.stdout.lines()[4..].count(line => line.ends_with(" overload")) == 240
 }
 
-test "every weight in a trace is a multiple of an odd step" with scenarios {
-  with_tool(() => {
-    result = run_command("--trace 3 --step 0.7mg -f lowpass:0.1s:4 -t band:1s:1")
-    expect result.stdout.lines().size == 4 + 240
-    for line in result.stdout.lines()[4..] {
-      weight = line.words().list().last() else panic("an empty row")
-      expect decimal.read(weight, 4) is some(tenths) and tenths % 7 == 0
-    }
-  })
+test "every weight in a trace is a multiple of an odd step" {
+  result = settle("--trace 3 --step 0.7mg -f lowpass:0.1s:4 -t band:1s:1")
+  expect result.stdout.lines().size == 4 + 240
+  for line in result.stdout.lines()[4..] {
+    weight = line.words().list().last() else panic("an empty row")
+    expect decimal.read(weight, 4) is some(tenths) and tenths % 7 == 0
+  }
 }
 
 data Setup { options: Str, step: Int, tolerance: Int, capacity: Int }
@@ -385,7 +339,7 @@ const audited_tests: List<Text> = ["trend:0.1s:99", "band:1s:1"]
 // Traces ten weighings, and checks each reading against the rules for a display.
 fn checked_traces(options: Str, setup: Setup) -> List<audit.Trace> {
   List.filled_by(10, index => {
-    trace = audit.read_trace(run_command("{options} --trace {index + 1}").stdout)
+    trace = audit.read_trace(settle("{options} --trace {index + 1}").stdout)
     for reading in trace.readings {
       is_overloaded = audit.nanograms(reading.true_grams) > setup.capacity
       expect (reading.shown_grams is none) == is_overloaded
@@ -397,53 +351,50 @@ fn checked_traces(options: Str, setup: Setup) -> List<audit.Trace> {
   })
 }
 
-test "the report agrees with an audit of each candidate's traces" with scenarios {
+test "the report agrees with an audit of each candidate's traces" {
   set_time_limit(120s)
   setup = each(setups)
   options = "{setup.options} --duration 6s --seed {each(1, 2)}"
-  with_tool(() => {
-    choices = audited_filters.map(name => "-f {name}") + audited_tests.map(name => "-t {name}")
-    result = run_command("{options} -n 10 {choices.join(" ")}")
-    summaries = table_rows(result.stdout, "Seconds until")
-    expect summaries.size == 4
+  choices = audited_filters.map(name => "-f {name}") + audited_tests.map(name => "-t {name}")
+  result = settle("{options} -n 10 {choices.join(" ")}")
+  summaries = table_rows(result.stdout, "Seconds until")
+  expect summaries.size == 4
 
-    var approvals = List<Text>(), qualified = List<(Int, Text)>()
-    for at, summary in summaries {
-      filter = audited_filters[at / 2]
-      stability = audited_tests[at % 2]
-      traces = checked_traces("{options} -f {filter} -t {stability}", setup)
-      wrong = traces.flat_map(trace => trace.false_approvals(setup.tolerance))
-      approvals.append(wrong.map(row => "{filter} {stability} {row}"))
+  var approvals = List<Text>(), qualified = List<(Int, Text)>()
+  for at, summary in summaries {
+    filter = audited_filters[at / 2]
+    stability = audited_tests[at % 2]
+    traces = checked_traces("{options} -f {filter} -t {stability}", setup)
+    wrong = traces.flat_map(trace => trace.false_approvals(setup.tolerance))
+    approvals.append(wrong.map(row => "{filter} {stability} {row}"))
 
-      waits = audit.waits(traces)
-      total = waits.sum(wait => wait.length)
-      mean = if waits.all(wait => wait.has_mark) {
-        decimal.text(total.mul_div(1, waits.size, :half_even) else never, 2)
-      } else {
-        ">{decimal.text(total / waits.size, 2)}"
-      }
-
-      cells = "{audit.wait_cells(waits).join(" ")} {wrong.size} {audit.held_cell(traces)}"
-      expect summary == "{filter} {stability} {mean} {cells}"
-      if wrong.is_empty() and waits.all(wait => wait.has_mark) {
-        qualified.push((total, "Recommended: --filter {filter} --test {stability}\n"))
-      }
+    waits = audit.waits(traces)
+    total = waits.sum(wait => wait.length)
+    mean = if waits.all(wait => wait.has_mark) {
+      decimal.text(total.mul_div(1, waits.size, :half_even) else never, 2)
+    } else {
+      ">{decimal.text(total / waits.size, 2)}"
     }
 
-    expect table_rows(result.stdout, "False approvals,") == approvals
-    expect not approvals.is_empty()
+    cells = "{audit.wait_cells(waits).join(" ")} {wrong.size} {audit.held_cell(traces)}"
+    expect summary == "{filter} {stability} {mean} {cells}"
+    if wrong.is_empty() and waits.all(wait => wait.has_mark) {
+      qualified.push((total, "Recommended: --filter {filter} --test {stability}\n"))
+    }
+  }
 
-    best = qualified.min_by(((total, _)) => total)
-    expect result.stdout.contains(best?.1 else "Recommended: none.")
-    expect result.exit_code == if best is none { 1 } else { 0 }
-  })
+  expect table_rows(result.stdout, "False approvals,") == approvals
+  expect not approvals.is_empty()
+
+  best = qualified.min_by(((total, _)) => total)
+  expect result.stdout.contains(best?.1 else "Recommended: none.")
+  expect result.exit_code == if best is none { 1 } else { 0 }
 }
 
-test "a room with no share rules out by a false approval, and not by a missing mark"
-    with scenarios {
+test "a room with no share rules out by a false approval, and not by a missing mark" {
   options = "-n 20 -f mean:0.5s:3 -t band:1s:1 -t band:2s:1"
   rooms = "--room lab:vibration=20,draft=0.005mg,share=3 --room bench --room solvent:evaporation=0.5mg,share=0"
-  expected = """
+  expect settle("{options} {rooms}") == success("""
     Balance: 220g in steps of 0.1mg, servo 6 Hz, damping 0.8
     Room:    lab, share 3: vibration 20 um/s^2, draft 0.005mg, noise 0.1mg, evaporation up to 0.1mg/s
     Room:    bench, share 1: vibration 60 um/s^2, draft 0.02mg, noise 0.1mg, evaporation up to 0.1mg/s
@@ -477,17 +428,14 @@ test "a room with no share rules out by a false approval, and not by a missing m
     It could still be wrong in up to 18.54% of weighings that last 12s (95% confidence). More --weighings narrow that.
     That is for a mix of samples. The bound is 26.47% for solids alone, and 45.93% for evaporating samples alone.
 
-    """
-  with_tool(() => {
-    expect run_command("{options} {rooms}") == CommandResult { stdout: expected }
-  })
+    """)
 }
 
-test "a working room rules out by a missing mark" with scenarios {
+test "a working room rules out by a missing mark" {
   options = "-n 20 -f mean:0.5s:3 -t band:1s:1 -t band:2s:1"
   rooms =
     "--room lab:vibration=20,draft=0.005mg,share=3 --room bench --room solvent:evaporation=0.5mg"
-  expected = """
+  expect settle("{options} {rooms}") == no_winner("""
     Balance: 220g in steps of 0.1mg, servo 6 Hz, damping 0.8
     Room:    lab, share 3: vibration 20 um/s^2, draft 0.005mg, noise 0.1mg, evaporation up to 0.1mg/s
     Room:    bench, share 1: vibration 60 um/s^2, draft 0.02mg, noise 0.1mg, evaporation up to 0.1mg/s
@@ -518,16 +466,13 @@ test "a working room rules out by a missing mark" with scenarios {
 
     Recommended: none. Every candidate approved a wrong reading or left a weighing without the mark.
 
-    """
-  with_tool(() => {
-    expect run_command("{options} {rooms}") == CommandResult { exit_code: 1, stdout: expected }
-  })
+    """)
 }
 
-test "a key that's left out has its option's value, even if that comes later" with scenarios {
+test "a key that's left out has its option's value, even if that comes later" {
   options = "-n 10 --seed 2 -f mean:0.5s:2 -f adaptive:1.5s:50 -t band:1s:1"
   rooms = "--room lab:vibration=10 --room bench-2 --vibration 35"
-  expected = """
+  expect settle("{options} {rooms}") == success("""
     Balance: 220g in steps of 0.1mg, servo 6 Hz, damping 0.8
     Room:    lab, share 1: vibration 10 um/s^2, draft 0.02mg, noise 0.1mg, evaporation up to 0.1mg/s
     Room:    bench-2, share 1: vibration 35 um/s^2, draft 0.02mg, noise 0.1mg, evaporation up to 0.1mg/s
@@ -552,16 +497,13 @@ test "a key that's left out has its option's value, even if that comes later" wi
     It could still be wrong in up to 33.63% of weighings that last 12s (95% confidence). More --weighings narrow that.
     That is for a mix of samples. The bound is 45.93% for solids alone, and 70.76% for evaporating samples alone.
 
-    """
-  with_tool(() => {
-    expect run_command("{options} {rooms}") == CommandResult { stdout: expected }
-  })
+    """)
 }
 
-test "a larger share changes the winner" with scenarios {
+test "a larger share changes the winner" {
   options = "-n 10 --seed 2 -f mean:0.5s:2 -f adaptive:1.5s:50 -t band:1s:1"
   rooms = "--room lab:share=9,vibration=10 --room bench-2 --vibration 35"
-  expected = """
+  expect settle("{options} {rooms}") == success("""
     Balance: 220g in steps of 0.1mg, servo 6 Hz, damping 0.8
     Room:    lab, share 9: vibration 10 um/s^2, draft 0.02mg, noise 0.1mg, evaporation up to 0.1mg/s
     Room:    bench-2, share 1: vibration 35 um/s^2, draft 0.02mg, noise 0.1mg, evaporation up to 0.1mg/s
@@ -586,16 +528,13 @@ test "a larger share changes the winner" with scenarios {
     It could still be wrong in up to 33.63% of weighings that last 12s (95% confidence). More --weighings narrow that.
     That is for a mix of samples. The bound is 45.93% for solids alone, and 70.76% for evaporating samples alone.
 
-    """
-  with_tool(() => {
-    expect run_command("{options} {rooms}") == CommandResult { stdout: expected }
-  })
+    """)
 }
 
-test "every room that ruled a candidate out is named, in order" with scenarios {
+test "every room that ruled a candidate out is named, in order" {
   options = "-n 30 -f mean:0.5s:3 -t band:0.5s:1 -t band:1s:1 -t band:2s:1"
   rooms = "--room floor:vibration=600,share=0 --room bench:share=1000"
-  expected = """
+  expect settle("{options} {rooms}") == success("""
     Balance: 220g in steps of 0.1mg, servo 6 Hz, damping 0.8
     Room:    floor, share 0: vibration 600 um/s^2, draft 0.02mg, noise 0.1mg, evaporation up to 0.1mg/s
     Room:    bench, share 1000: vibration 60 um/s^2, draft 0.02mg, noise 0.1mg, evaporation up to 0.1mg/s
@@ -631,36 +570,28 @@ test "every room that ruled a candidate out is named, in order" with scenarios {
     It could still be wrong in up to 14.08% of weighings that last 12s (95% confidence). More --weighings narrow that.
     That is for a mix of samples. The bound is 20.35% for solids alone, and 36.56% for evaporating samples alone.
 
-    """
-  with_tool(() => {
-    expect run_command("{options} {rooms}") == CommandResult { stdout: expected }
-  })
+    """)
 }
 
-test "rooms that don't go together are refused" with scenarios {
+test "rooms that don't go together are refused" {
   trace = each("", "--trace 1")
-  with_tool(() => {
-    idle = each("--room floor:vibration=600,share=0 --room solvent:share=0", "--room a:share=0")
-    expect run_command("{trace} {idle}")
-      == refusal("--room: at least one room needs a share above 0")
-    expect run_command("{trace} --room lab --room bench --room lab:noise=0.2mg")
-      == refusal("--room: two rooms have the same name")
-  })
+  idle = each("--room floor:vibration=600,share=0 --room solvent:share=0", "--room a:share=0")
+  expect settle("{trace} {idle}") == refusal("--room: at least one room needs a share above 0")
+  expect settle("{trace} --room lab --room bench --room lab:noise=0.2mg")
+    == refusal("--room: two rooms have the same name")
 }
 
-test "a bad room is refused, in a message that names the option" with scenarios {
+test "a bad room is refused, in a message that names the option" {
   room = each("", "Lab", "-lab", "lab:", "lab:seed=2", "lab:share=1001", "lab:share=1,share=1")
-  with_tool(() => {
-    result = run_command("--room bench --room={room}")
-    expect result.exit_code == 2 and result.stdout == ""
-    expect result.stderr.starts_with("settle: --room must be NAME or NAME:KEY=VALUE,KEY=VALUE. ")
-  })
+  result = settle("--room bench --room={room}")
+  expect result.exit_code == 2 and result.stdout == ""
+  expect result.stderr.starts_with("settle: --room must be NAME or NAME:KEY=VALUE,KEY=VALUE. ")
 }
 
-test "a trace shows the weighing in each room" with scenarios {
+test "a trace shows the weighing in each room" {
   options = "--trace 3 --duration 0.2s -f mean:0.5s:2 -t band:50ms:100"
   rooms = "--room dry:evaporation=0mg --room solvent:share=0,evaporation=2mg"
-  expected = """
+  expect settle("{options} {rooms}") == success("""
     Room:    dry, share 1: vibration 60 um/s^2, draft 0.02mg, noise 0.1mg, evaporation up to 0mg/s
     Weighing 3 (evaporating). * is the stable mark, and ! is the mark on a wrong reading.
 
@@ -681,54 +612,45 @@ test "a trace shows the weighing in each room" with scenarios {
     0.15  14.308271498  4.994590507          0.0992
     0.20  14.308237500  8.370202527          0.2561
 
-    """
-  with_tool(() => {
-    expect run_command("{options} {rooms}") == CommandResult { stdout: expected }
-  })
+    """)
 }
 
-test "a trace of a single room is its line, and then a plain run's trace" with scenarios {
+test "a trace of a single room is its line, and then a plain run's trace" {
   options = "--trace 3 --duration 1s --draft 1mg"
   line =
     "Room:    lab, share 1: vibration 5 um/s^2, draft 1mg, noise 0.1mg, evaporation up to 0.1mg/s"
-  with_tool(() => {
-    plain = run_command("{options} --vibration 5").stdout
-    expect run_command("{options} --room lab:vibration=5")
-      == CommandResult { stdout: "{line}\n{plain}" }
-  })
+  plain = settle("{options} --vibration 5").stdout
+  expect settle("{options} --room lab:vibration=5") == success("{line}\n{plain}")
 }
 
-test "one room is enough to change the report" with scenarios {
-  expected = """
-    Balance: 220g in steps of 0.1mg, servo 6 Hz, damping 0.8
-    Room:    bench, share 7: vibration 60 um/s^2, draft 0.02mg, noise 0.1mg, evaporation up to 0.1mg/s
-    Trials:  3 weighings of 12s from seed 1, with a tolerance of 0.2mg
+test "one room is enough to change the report" {
+  expect settle("-n 3 -f mean:0.5s:2 -t band:1s:1 -t band:20s:1 --room bench:share=7")
+    == success("""
+      Balance: 220g in steps of 0.1mg, servo 6 Hz, damping 0.8
+      Room:    bench, share 7: vibration 60 um/s^2, draft 0.02mg, noise 0.1mg, evaporation up to 0.1mg/s
+      Trials:  3 weighings of 12s from seed 1, with a tolerance of 0.2mg
 
-    False approvals: none
+      False approvals: none
 
-    Seconds until the stable mark, leaving out overloads:
-    room   filter       test          mean  median     95%  longest  no mark  false  held
-    bench  mean:0.5s:2  band:1s:1     2.45    2.45    2.50     2.50        0      0   92%
-    bench  mean:0.5s:2  band:20s:1  >12.00  >12.00  >12.00   >12.00        3      0     -
+      Seconds until the stable mark, leaving out overloads:
+      room   filter       test          mean  median     95%  longest  no mark  false  held
+      bench  mean:0.5s:2  band:1s:1     2.45    2.45    2.50     2.50        0      0   92%
+      bench  mean:0.5s:2  band:20s:1  >12.00  >12.00  >12.00   >12.00        3      0     -
 
-    Over all rooms, weighted by share:
-    filter       test          mean  ruled out in
-    mean:0.5s:2  band:1s:1     2.45  -
-    mean:0.5s:2  band:20s:1  >12.00  bench
+      Over all rooms, weighted by share:
+      filter       test          mean  ruled out in
+      mean:0.5s:2  band:1s:1     2.45  -
+      mean:0.5s:2  band:20s:1  >12.00  bench
 
-    Recommended: --filter mean:0.5s:2 --test band:1s:1
-    It marked 3 of 3 weighings in working rooms, with a mean wait of 2.45 s and no false approval in any room.
-    It could still be wrong in up to 70.76% of weighings that last 12s (95% confidence). More --weighings narrow that.
-    That is for a mix of samples. The bound is 84.19% for solids alone, and 97.50% for evaporating samples alone.
+      Recommended: --filter mean:0.5s:2 --test band:1s:1
+      It marked 3 of 3 weighings in working rooms, with a mean wait of 2.45 s and no false approval in any room.
+      It could still be wrong in up to 70.76% of weighings that last 12s (95% confidence). More --weighings narrow that.
+      That is for a mix of samples. The bound is 84.19% for solids alone, and 97.50% for evaporating samples alone.
 
-    """
-  with_tool(() => {
-    expect run_command("-n 3 -f mean:0.5s:2 -t band:1s:1 -t band:20s:1 --room bench:share=7")
-      == CommandResult { stdout: expected }
-  })
+      """)
 }
 
-test "a room's vibration takes just what --vibration takes" with scenarios {
+test "a room's vibration takes just what --vibration takes" {
   value = each(
     "+5",
     "1e3",
@@ -745,11 +667,9 @@ test "a room's vibration takes just what --vibration takes" with scenarios {
     "",
   )
   options = "--trace 1 --duration 0.2s"
-  with_tool(() => {
-    plain = run_command("{options} --vibration={value}")
-    room = run_command("{options} --room a:vibration={value}")
-    expect room.exit_code == plain.exit_code and room.stdout.ends_with(plain.stdout)
-  })
+  plain = settle("{options} --vibration={value}")
+  room = settle("{options} --room a:vibration={value}")
+  expect room.exit_code == plain.exit_code and room.stdout.ends_with(plain.stdout)
 }
 
 // Returns the rows of the table that has this title, with one space between their cells.
@@ -775,7 +695,7 @@ test "a report on rooms agrees with a plain run in each of them" (
   working: Harshness,
   others: OtherRooms,
   position: u8,
-) with scenarios {
+) {
   set_time_limit(120s)
   var rooms = others.map(((harshness, share)) => (harshness, Int(share)))
   rooms.insert(Int(position) % (rooms.size + 1), (working, 2))
@@ -783,63 +703,59 @@ test "a report on rooms agrees with a plain run in each of them" (
   // With five weighings, a printed mean is exact, since it's a whole number of hundredths.
   tests = ["band:0.25s:2", "band:1s:1", "band:0.5s:1"]
   options = "-n 5 --seed {seed} --duration 5s --noise 0.05mg -f mean:0.5s:3 -t {tests.join(" -t ")}"
-  with_tool(() => {
-    var arguments = "", approvals = List<Text>(), waits = List<Text>()
-    var totals = [0; 3], is_bound = [false; 3], ruled_out_in = List.filled(3, List<Text>())
-    for index, (harshness, share) in rooms {
-      name = "{harshness.name}-{index}"
-      arguments.add(" --room {name}:{harshness.key}={harshness.value},share={share}")
-      plain = run_command("{options} --{harshness.key} {harshness.value}").stdout
-      approvals.append(table_rows(plain, "False approvals,").map(row => "{name} {row}"))
-      for at, row in table_rows(plain, "Seconds until") {
-        waits.push("{name} {row}")
-        [_, _, mean, _, _, _, no_mark, wrong, _] =
-          row.words().list() else panic("not a row of waits")
-        totals[at] += share * (decimal.read(mean.trim_prefix(">"), 2) else panic("not a time"))
-        has_missed = share > 0 and no_mark != "0"
-        if has_missed { is_bound[at] = true }
-        if has_missed or wrong != "0" { ruled_out_in[at].push(name) }
-      }
+  var arguments = "", approvals = List<Text>(), waits = List<Text>()
+  var totals = [0; 3], is_bound = [false; 3], ruled_out_in = List.filled(3, List<Text>())
+  for index, (harshness, share) in rooms {
+    name = "{harshness.name}-{index}"
+    arguments.add(" --room {name}:{harshness.key}={harshness.value},share={share}")
+    plain = settle("{options} --{harshness.key} {harshness.value}").stdout
+    approvals.append(table_rows(plain, "False approvals,").map(row => "{name} {row}"))
+    for at, row in table_rows(plain, "Seconds until") {
+      waits.push("{name} {row}")
+      [_, _, mean, _, _, _, no_mark, wrong, _] = row.words().list() else panic("not a row of waits")
+      totals[at] += share * (decimal.read(mean.trim_prefix(">"), 2) else panic("not a time"))
+      has_missed = share > 0 and no_mark != "0"
+      if has_missed { is_bound[at] = true }
+      if has_missed or wrong != "0" { ruled_out_in[at].push(name) }
+    }
+  }
+
+  result = settle("{arguments} {options}")
+  expect table_rows(result.stdout, "False approvals,") == approvals
+  expect table_rows(result.stdout, "Seconds until") == waits and waits.size == 3 * rooms.size
+
+  shares = rooms.sum(((_, share)) => share)
+  var overall = List<Text>(), qualified = List<(Int, Text)>()
+  for at, stability in tests {
+    mean = if is_bound[at] {
+      ">{decimal.text(totals[at] / shares, 2)}"
+    } else {
+      decimal.text(totals[at].mul_div(1, shares, :half_even) else panic("no share"), 2)
     }
 
-    result = run_command("{arguments} {options}")
-    expect table_rows(result.stdout, "False approvals,") == approvals
-    expect table_rows(result.stdout, "Seconds until") == waits and waits.size == 3 * rooms.size
-
-    shares = rooms.sum(((_, share)) => share)
-    var overall = List<Text>(), qualified = List<(Int, Text)>()
-    for at, stability in tests {
-      mean = if is_bound[at] {
-        ">{decimal.text(totals[at] / shares, 2)}"
-      } else {
-        decimal.text(totals[at].mul_div(1, shares, :half_even) else panic("no share"), 2)
-      }
-
-      names = if ruled_out_in[at].is_empty() { "-" } else { ruled_out_in[at].join(",") }
-      overall.push("mean:0.5s:3 {stability} {mean} {names}")
-      if names == "-" {
-        marked = 5 * rooms.count(((_, share)) => share > 0)
-        qualified.push(
-          (
-            totals[at],
-            "--test {stability}\nIt marked {marked} of {marked} weighings in working rooms, with a mean wait of {mean} s",
-          )
+    names = if ruled_out_in[at].is_empty() { "-" } else { ruled_out_in[at].join(",") }
+    overall.push("mean:0.5s:3 {stability} {mean} {names}")
+    if names == "-" {
+      marked = 5 * rooms.count(((_, share)) => share > 0)
+      qualified.push(
+        (
+          totals[at],
+          "--test {stability}\nIt marked {marked} of {marked} weighings in working rooms, with a mean wait of {mean} s",
         )
-      }
+      )
     }
+  }
 
-    expect table_rows(result.stdout, "Over all rooms") == overall
-    best = qualified.min_by(((total, _)) => total)
-    expect result.stdout.contains(best?.1 else "Recommended: none.")
-    expect result.exit_code == if best is none { 1 } else { 0 }
-  })
+  expect table_rows(result.stdout, "Over all rooms") == overall
+  best = qualified.min_by(((total, _)) => total)
+  expect result.stdout.contains(best?.1 else "Recommended: none.")
+  expect result.exit_code == if best is none { 1 } else { 0 }
 }
 
-test "a MASS gets the marks that heavy loads missed, and the tolerance doesn't grow"
-    with scenarios {
+test "a MASS gets the marks that heavy loads missed, and the tolerance doesn't grow" {
   options = "--vibration 300 -n 29 -f mean:0.5s:3"
   tests = "-t band:2s:1 -t band:2s:2 -t band:2s:1:100g -t band:2s:1:60g"
-  expected = """
+  expect settle("{options} {tests}") == no_winner("""
     Balance: 220g in steps of 0.1mg, servo 6 Hz, damping 0.8
     Room:    vibration 300 um/s^2, draft 0.02mg, noise 0.1mg, evaporation up to 0.1mg/s
     Trials:  29 weighings of 12s from seed 1, with a tolerance of 0.2mg
@@ -860,17 +776,14 @@ test "a MASS gets the marks that heavy loads missed, and the tolerance doesn't g
 
     Recommended: none. Every candidate approved a wrong reading or left a weighing without the mark.
 
-    """
-  with_tool(() => {
-    expect run_command("{options} {tests}") == CommandResult { exit_code: 1, stdout: expected }
-  })
+    """)
 }
 
-test "a MASS that isn't a multiple of the step works on another balance" with scenarios {
+test "a MASS that isn't a multiple of the step works on another balance" {
   options =
     "--capacity 3kg --step 10mg --vibration 3000 --draft 2mg --noise 10mg -n 12 -f mean:0.5s:3"
   tests = "-t band:1s:0 -t band:1s:0:1kg -t band:1s:0:750005mg"
-  expected = """
+  expect settle("{options} {tests}") == success("""
     Balance: 3000g in steps of 10mg, servo 6 Hz, damping 0.8
     Room:    vibration 3000 um/s^2, draft 2mg, noise 10mg, evaporation up to 0.1mg/s
     Trials:  12 weighings of 12s from seed 1, with a tolerance of 20mg
@@ -891,16 +804,13 @@ test "a MASS that isn't a multiple of the step works on another balance" with sc
     It could still be wrong in up to 31.08% of weighings that last 12s (95% confidence). More --weighings narrow that.
     That is for a mix of samples. The bound is 40.06% for solids alone, and 74.46% for evaporating samples alone.
 
-    """
-  with_tool(() => {
-    expect run_command("{options} {tests}") == CommandResult { stdout: expected }
-  })
+    """)
 }
 
-test "a trend test takes a MASS, which is printed as other masses are" with scenarios {
+test "a trend test takes a MASS, which is printed as other masses are" {
   options = "-n 9 -f mean:0.5s:2"
   tests = "-t trend:2s:0 -t trend:2s:0:0.1kg -t trend:2s:1"
-  expected = """
+  expect settle("{options} {tests}") == success("""
     Balance: 220g in steps of 0.1mg, servo 6 Hz, damping 0.8
     Room:    vibration 60 um/s^2, draft 0.02mg, noise 0.1mg, evaporation up to 0.1mg/s
     Trials:  9 weighings of 12s from seed 1, with a tolerance of 0.2mg
@@ -918,16 +828,13 @@ test "a trend test takes a MASS, which is printed as other masses are" with scen
     It could still be wrong in up to 36.56% of weighings that last 12s (95% confidence). More --weighings narrow that.
     That is for a mix of samples. The bound is 49.46% for solids alone, and 74.46% for evaporating samples alone.
 
-    """
-  with_tool(() => {
-    expect run_command("{options} {tests}") == CommandResult { stdout: expected }
-  })
+    """)
 }
 
-test "a MASS above the capacity changes no wait, and the first in the tie wins" with scenarios {
+test "a MASS above the capacity changes no wait, and the first in the tie wins" {
   options = "-n 9 -f mean:0.5s:3"
   tests = "-t band:1s:1:1kg -t band:1s:1"
-  expected = """
+  expect settle("{options} {tests}") == success("""
     Balance: 220g in steps of 0.1mg, servo 6 Hz, damping 0.8
     Room:    vibration 60 um/s^2, draft 0.02mg, noise 0.1mg, evaporation up to 0.1mg/s
     Trials:  9 weighings of 12s from seed 1, with a tolerance of 0.2mg
@@ -944,17 +851,14 @@ test "a MASS above the capacity changes no wait, and the first in the tie wins" 
     It could still be wrong in up to 33.63% of weighings that last 12s (95% confidence). More --weighings narrow that.
     That is for a mix of samples. The bound is 45.93% for solids alone, and 70.76% for evaporating samples alone.
 
-    """
-  with_tool(() => {
-    expect run_command("{options} {tests}") == CommandResult { stdout: expected }
-  })
+    """)
 }
 
-test "a test with a MASS is judged in each room" with scenarios {
+test "a test with a MASS is judged in each room" {
   options = "-n 9 -f mean:0.5s:3"
   tests = "-t band:2s:1 -t band:2s:1:100g"
   rooms = "--room bench --room floor:vibration=400 --room solvent:evaporation=0.5mg,share=0"
-  expected = """
+  expect settle("{options} {tests} {rooms}") == no_winner("""
     Balance: 220g in steps of 0.1mg, servo 6 Hz, damping 0.8
     Room:    bench, share 1: vibration 60 um/s^2, draft 0.02mg, noise 0.1mg, evaporation up to 0.1mg/s
     Room:    floor, share 1: vibration 400 um/s^2, draft 0.02mg, noise 0.1mg, evaporation up to 0.1mg/s
@@ -982,17 +886,13 @@ test "a test with a MASS is judged in each room" with scenarios {
 
     Recommended: none. Every candidate approved a wrong reading or left a weighing without the mark.
 
-    """
-  with_tool(() => {
-    expect run_command("{options} {tests} {rooms}")
-      == CommandResult { exit_code: 1, stdout: expected }
-  })
+    """)
 }
 
-test "a trace names a test with its MASS" with scenarios {
+test "a trace names a test with its MASS" {
   options = "--trace 5 --duration 1.5s -f mean:0.2s:2"
   tests = "-t band:0.2s:1 -t band:0.2s:1:30g"
-  expected = """
+  expect settle("{options} {tests}") == success("""
     Weighing 5 (solid). * is the stable mark, and ! is the mark on a wrong reading.
 
                                         mean:0.2s:2      mean:0.2s:2
@@ -1028,75 +928,63 @@ test "a trace names a test with its MASS" with scenarios {
     1.45  197.884709293  197.885033756     197.8852         197.8852
     1.50  197.884709293  197.880448549     197.8852         197.8852
 
-    """
-  with_tool(() => {
-    expect run_command("{options} {tests}") == CommandResult { stdout: expected }
-  })
+    """)
 }
 
-test "a bad MASS or a fifth part is refused, in a message that names the option" with scenarios {
+test "a bad MASS or a fifth part is refused, in a message that names the option" {
   stability = each("band:2s:1:0g", "trend:2s:1:100", "band:2s:1:", "band:2s:1:100g:1")
-  with_tool(() => {
-    result = run_command("-t {stability}")
-    expect result.exit_code == 2 and result.stdout == ""
-    expect result.stderr.starts_with("settle: --test must be ")
-  })
+  result = settle("-t {stability}")
+  expect result.exit_code == 2 and result.stdout == ""
+  expect result.stderr.starts_with("settle: --test must be ")
 }
 
-test "a filter takes no MASS" with scenarios {
+test "a filter takes no MASS" {
   filter = each("mean:0.5s:3", "lowpass:0.1s:4", "adaptive:1.5s:50")
-  with_tool(() => {
-    result = run_command("-f {filter}:100g")
-    expect result.exit_code == 2 and result.stdout == ""
-    expect result.stderr.starts_with("settle: --filter must be ")
-  })
+  result = settle("-f {filter}:100g")
+  expect result.exit_code == 2 and result.stdout == ""
+  expect result.stderr.starts_with("settle: --filter must be ")
 }
 
-test "a trace's marks follow the displayed weight, and not the true load" with scenarios {
+test "a trace's marks follow the displayed weight, and not the true load" {
   // The true load is 197.9 g from the start, which would allow 3 digits. The display climbs to it
   // by 2 or 3 digits a reading, so the mark comes and goes from 100 g, and stays from 150 g.
   options = "--trace 5 --duration 4s --step 1g -f mean:4s:1 -t band:50ms:0:50g"
-  with_tool(() => {
-    readings = audit.read_trace(run_command(options).stdout).readings
-    grams = readings.map(reading => reading.shown_grams?.to_int() else panic("not whole grams"))
-    expect grams.size == 80 and grams[0] < 50 and grams[79] > 150
-    for at in 1..grams.size {
-      expect (readings[at].mark != "") == ((grams[at] - grams[at - 1]).abs() <= grams[at] / 50)
-    }
-  })
+  readings = audit.read_trace(settle(options).stdout).readings
+  grams = readings.map(reading => reading.shown_grams?.to_int() else panic("not whole grams"))
+  expect grams.size == 80 and grams[0] < 50 and grams[79] > 150
+  for at in 1..grams.size {
+    expect (readings[at].mark != "") == ((grams[at] - grams[at - 1]).abs() <= grams[at] / 50)
+  }
 }
 
-test "held tells a mark that flickers from one that stays on" with scenarios {
-  expected = """
-    Balance: 220g in steps of 0.1mg, servo 6 Hz, damping 0.8
-    Room:    vibration 60 um/s^2, draft 0.02mg, noise 0.1mg, evaporation up to 0.1mg/s
-    Trials:  100 weighings of 12s from seed 1, with a tolerance of 0.2mg
+test "held tells a mark that flickers from one that stays on" {
+  expect settle("-f mean:0.5s:3 -t band:0.5s:1 -t band:1s:1 -t band:2s:3 -t trend:2s:1")
+    == success("""
+      Balance: 220g in steps of 0.1mg, servo 6 Hz, damping 0.8
+      Room:    vibration 60 um/s^2, draft 0.02mg, noise 0.1mg, evaporation up to 0.1mg/s
+      Trials:  100 weighings of 12s from seed 1, with a tolerance of 0.2mg
 
-    False approvals, each with its worst reading:
-    filter       test         weighing  sample       from s  to s  shown g       true g   error mg
-    mean:0.5s:3  band:0.5s:1        26  evaporating    2.25  2.45   3.9598  3.959577194  +0.222806
+      False approvals, each with its worst reading:
+      filter       test         weighing  sample       from s  to s  shown g       true g   error mg
+      mean:0.5s:3  band:0.5s:1        26  evaporating    2.25  2.45   3.9598  3.959577194  +0.222806
 
-    Seconds until the stable mark, leaving out overloads:
-    filter       test          mean  median   95%  longest  no mark  false  held
-    mean:0.5s:3  band:0.5s:1   2.30    2.30  2.45     2.50        0      1   99%
-    mean:0.5s:3  band:1s:1     2.81    2.80  3.00     3.25        0      0   98%
-    mean:0.5s:3  band:2s:3     3.76    3.80  3.90     3.95        0      0   99%
-    mean:0.5s:3  trend:2s:1   >3.94    3.80  4.95   >12.00        1      0   71%
+      Seconds until the stable mark, leaving out overloads:
+      filter       test          mean  median   95%  longest  no mark  false  held
+      mean:0.5s:3  band:0.5s:1   2.30    2.30  2.45     2.50        0      1   99%
+      mean:0.5s:3  band:1s:1     2.81    2.80  3.00     3.25        0      0   98%
+      mean:0.5s:3  band:2s:3     3.76    3.80  3.90     3.95        0      0   99%
+      mean:0.5s:3  trend:2s:1   >3.94    3.80  4.95   >12.00        1      0   71%
 
-    Recommended: --filter mean:0.5s:3 --test band:1s:1
-    It marked 90 of 90 weighings, with a mean wait of 2.81 s and no false approval.
-    It could still be wrong in up to 4.76% of weighings that last 12s (95% confidence). More --weighings narrow that.
-    That is for a mix of samples. The bound is 7.05% for solids alone, and 13.60% for evaporating samples alone.
+      Recommended: --filter mean:0.5s:3 --test band:1s:1
+      It marked 90 of 90 weighings, with a mean wait of 2.81 s and no false approval.
+      It could still be wrong in up to 4.76% of weighings that last 12s (95% confidence). More --weighings narrow that.
+      That is for a mix of samples. The bound is 7.05% for solids alone, and 13.60% for evaporating samples alone.
 
-    """
-  with_tool(() => {
-    expect run_command("-f mean:0.5s:3 -t band:0.5s:1 -t band:1s:1 -t band:2s:3 -t trend:2s:1")
-      == CommandResult { stdout: expected }
-  })
+      """)
 }
 
-test "held leaves out the weighings with no mark, and is a dash if none had one" with scenarios {
-  expected = """
+test "held leaves out the weighings with no mark, and is a dash if none had one" {
+  expect settle("-n 10 --duration 2.8s -f mean:0.5s:3 -t band:1s:1 -t band:2s:1") == no_winner("""
     Balance: 220g in steps of 0.1mg, servo 6 Hz, damping 0.8
     Room:    vibration 60 um/s^2, draft 0.02mg, noise 0.1mg, evaporation up to 0.1mg/s
     Trials:  10 weighings of 2.8s from seed 1, with a tolerance of 0.2mg
@@ -1110,11 +998,7 @@ test "held leaves out the weighings with no mark, and is a dash if none had one"
 
     Recommended: none. Every candidate approved a wrong reading or left a weighing without the mark.
 
-    """
-  with_tool(() => {
-    expect run_command("-n 10 --duration 2.8s -f mean:0.5s:3 -t band:1s:1 -t band:2s:1")
-      == CommandResult { exit_code: 1, stdout: expected }
-  })
+    """)
 }
 
 // Between them, these give marks that stay, that flicker, that are wrong and that come late.
@@ -1133,23 +1017,21 @@ test "held agrees with the traces, and is 100% only if no mark went off again" (
   steadiness: Steadiness,
   weighings: FewWeighings,
   ticks: ShortWatch,
-) with scenarios {
+) {
   set_time_limit(120s)
   options = "--seed {seed} --duration {50 * ticks}ms -f mean:0.4s:3 -t {steadiness.test_text}"
-  with_tool(() => {
-    traces = List.filled_by(weighings, index => {
-      audit.read_trace(run_command("{options} --trace {index + 1}").stdout)
-    })
-
-    row = table_rows(run_command("{options} -n {weighings}").stdout, "Seconds until")[0]
-    held = row.words().list().last() else panic("an empty row")
-    expect held == audit.held_cell(traces)
-    if held == "100%" { expect audit.marks_once_shown(traces).all(is_on => is_on) }
+  traces = List.filled_by(weighings, index => {
+    audit.read_trace(settle("{options} --trace {index + 1}").stdout)
   })
+
+  row = table_rows(settle("{options} -n {weighings}").stdout, "Seconds until")[0]
+  held = row.words().list().last() else panic("an empty row")
+  expect held == audit.held_cell(traces)
+  if held == "100%" { expect audit.marks_once_shown(traces).all(is_on => is_on) }
 }
 
-test "evaporating samples get a bound of their own" with scenarios {
-  expected = """
+test "evaporating samples get a bound of their own" {
+  expect settle("--evaporation 0.16mg --seed 5 -f mean:0.5s:3 -t band:1s:1") == success("""
     Balance: 220g in steps of 0.1mg, servo 6 Hz, damping 0.8
     Room:    vibration 60 um/s^2, draft 0.02mg, noise 0.1mg, evaporation up to 0.16mg/s
     Trials:  100 weighings of 12s from seed 5, with a tolerance of 0.2mg
@@ -1165,15 +1047,11 @@ test "evaporating samples get a bound of their own" with scenarios {
     It could still be wrong in up to 3.28% of weighings that last 12s (95% confidence). More --weighings narrow that.
     That is for a mix of samples. The bound is 4.88% for solids alone, and 9.51% for evaporating samples alone.
 
-    """
-  with_tool(() => {
-    expect run_command("--evaporation 0.16mg --seed 5 -f mean:0.5s:3 -t band:1s:1")
-      == CommandResult { stdout: expected }
-  })
+    """)
 }
 
-test "a bound says so if no evaporating sample was tried" with scenarios {
-  expected = """
+test "a bound says so if no evaporating sample was tried" {
+  expect settle("-n 2 -f mean:0.5s:3 -t band:1s:1") == success("""
     Balance: 220g in steps of 0.1mg, servo 6 Hz, damping 0.8
     Room:    vibration 60 um/s^2, draft 0.02mg, noise 0.1mg, evaporation up to 0.1mg/s
     Trials:  2 weighings of 12s from seed 1, with a tolerance of 0.2mg
@@ -1189,14 +1067,11 @@ test "a bound says so if no evaporating sample was tried" with scenarios {
     It could still be wrong in up to 77.64% of weighings that last 12s (95% confidence). More --weighings narrow that.
     That is for solids alone, since no evaporating sample was tried.
 
-    """
-  with_tool(() => {
-    expect run_command("-n 2 -f mean:0.5s:3 -t band:1s:1") == CommandResult { stdout: expected }
-  })
+    """)
 }
 
-test "one evaporating sample is enough for a bound" with scenarios {
-  expected = """
+test "one evaporating sample is enough for a bound" {
+  expect settle("-n 3 -f mean:0.5s:2 -t band:50ms:100 -t band:1s:1") == success("""
     Balance: 220g in steps of 0.1mg, servo 6 Hz, damping 0.8
     Room:    vibration 60 um/s^2, draft 0.02mg, noise 0.1mg, evaporation up to 0.1mg/s
     Trials:  3 weighings of 12s from seed 1, with a tolerance of 0.2mg
@@ -1217,17 +1092,13 @@ test "one evaporating sample is enough for a bound" with scenarios {
     It could still be wrong in up to 70.76% of weighings that last 12s (95% confidence). More --weighings narrow that.
     That is for a mix of samples. The bound is 84.19% for solids alone, and 97.50% for evaporating samples alone.
 
-    """
-  with_tool(() => {
-    expect run_command("-n 3 -f mean:0.5s:2 -t band:50ms:100 -t band:1s:1")
-      == CommandResult { stdout: expected }
-  })
+    """)
 }
 
-test "more rooms don't narrow the bound for either kind" with scenarios {
+test "more rooms don't narrow the bound for either kind" {
   options = "-n 16 -f mean:0.5s:3 -t band:2s:1 -t trend:2s:1"
   rooms = "--room lab:vibration=20,share=3 --room floor:vibration=400,share=0"
-  expected = """
+  expect settle("{options} {rooms}") == success("""
     Balance: 220g in steps of 0.1mg, servo 6 Hz, damping 0.8
     Room:    lab, share 3: vibration 20 um/s^2, draft 0.02mg, noise 0.1mg, evaporation up to 0.1mg/s
     Room:    floor, share 0: vibration 400 um/s^2, draft 0.02mg, noise 0.1mg, evaporation up to 0.1mg/s
@@ -1259,10 +1130,7 @@ test "more rooms don't narrow the bound for either kind" with scenarios {
     It could still be wrong in up to 21.81% of weighings that last 12s (95% confidence). More --weighings narrow that.
     That is for a mix of samples. The bound is 30.85% for solids alone, and 52.19% for evaporating samples alone.
 
-    """
-  with_tool(() => {
-    expect run_command("{options} {rooms}") == CommandResult { stdout: expected }
-  })
+    """)
 }
 
 type SomeWeighings = Int where 1 <= it <= 200
@@ -1272,7 +1140,7 @@ test "each bound is the one that the weighings of its own kind support" (
   weighings: SomeWeighings,
   candidates: SomeCandidates,
   has_rooms: Bool,
-) with scenarios {
+) {
   numbers = List.filled_by(weighings, index => index + 1)
   evaporating = numbers.count(number => number % 10 is 3 | 6 | 9)
   solids = numbers.count(number => number % 10 is 1 | 2 | 4 | 5 | 7 | 8)
@@ -1281,42 +1149,35 @@ test "each bound is the one that the weighings of its own kind support" (
   options = "-n {weighings} --duration 0.1s --tolerance 1kg -f mean:50ms:1"
   tests = " -t band:50ms:99999999".repeat(candidates)
   rooms = if has_rooms { " --room idle:share=0 --room lab:share=3 --room bench" } else { "" }
-  with_tool(() => {
-    lines = run_command("{options}{tests}{rooms}").stdout.lines()
-    last = lines[lines.size - 1]
-    if evaporating == 0 {
-      expect last == "That is for solids alone, since no evaporating sample was tried."
-    } else {
-      expect last.starts_with("That is for a mix of samples. ")
-      figures = last.words().filter(word => word.ends_with("%"))
-      expect audit.is_bound_for(figures[0], solids, candidates)
-      expect audit.is_bound_for(figures[1], evaporating, candidates)
-    }
+  lines = settle("{options}{tests}{rooms}").stdout.lines()
+  last = lines[lines.size - 1]
+  if evaporating == 0 {
+    expect last == "That is for solids alone, since no evaporating sample was tried."
+  } else {
+    expect last.starts_with("That is for a mix of samples. ")
+    figures = last.words().filter(word => word.ends_with("%"))
+    expect audit.is_bound_for(figures[0], solids, candidates)
+    expect audit.is_bound_for(figures[1], evaporating, candidates)
+  }
 
-    overall = lines[lines.size - 2].words().filter(word => word.ends_with("%"))[0]
-    expect audit.is_bound_for(overall, solids + evaporating, candidates)
-  })
+  overall = lines[lines.size - 2].words().filter(word => word.ends_with("%"))[0]
+  expect audit.is_bound_for(overall, solids + evaporating, candidates)
 }
 
 // Returns the help on one line, so that a test needn't know where its lines break.
-fn help_text() -> Text { run_command("--help").stdout.words().list().join(" ") }
+fn help_text() -> Text { settle("--help").stdout.words().list().join(" ") }
 
-test "the help says that a default run is a first look, and how to confirm a winner"
-    with scenarios {
-  with_tool(() => {
-    expect help_text().contains("A default run is only a first look")
-    expect help_text().contains("running it alone, on another seed, with a larger -n")
-  })
+test "the help says that a default run is a first look, and how to confirm a winner" {
+  expect help_text().contains("A default run is only a first look")
+  expect help_text().contains("running it alone, on another seed, with a larger -n")
 }
 
-test "the help says what --servo and --damping set, and what they leave out" with scenarios {
-  with_tool(() => {
-    help = help_text()
-    expect not help.contains("the feedback loop's {each("natural frequency", "damping ratio")}")
-    expect help.contains("--servo and --damping set the controller's gains")
-    expect help.contains("leave out the pan's own 2 Hz spring")
-    expect help.contains("a slow servo settles later than its value suggests")
-  })
+test "the help says what --servo and --damping set, and what they leave out" {
+  help = help_text()
+  expect not help.contains("the feedback loop's {each("natural frequency", "damping ratio")}")
+  expect help.contains("--servo and --damping set the controller's gains")
+  expect help.contains("leave out the pan's own 2 Hz spring")
+  expect help.contains("a slow servo settles later than its value suggests")
 }
 
 // Returns the number that follows these words in the help.
@@ -1327,48 +1188,42 @@ fn help_figure(words: Str) -> F64 {
 
 // Returns the coil's error at each reading of a trace, in grams, with no vibration or noise.
 fn coil_errors(options: Str) -> List<F64> {
-  trace = run_command("{options} --vibration 0 --noise 0g -f mean:50ms:1 -t band:50ms:0").stdout
+  trace = settle("{options} --vibration 0 --noise 0g -f mean:50ms:1 -t band:50ms:0").stdout
   trace.lines()[4..].map(line => {
     [_, load, coil, ..] = line.words().list() else panic("not a row of a trace")
     (coil.to_float() else panic("not a force")) - (load.to_float() else panic("not a mass"))
   })
 }
 
-test "a slow servo settles as slowly as the help says, whatever the load" with scenarios {
+test "a slow servo settles as slowly as the help says, whatever the load" {
   (number, is_heavy) = each((1, false), (2, false), (5, true), (7, false))
-  with_tool(() => {
-    errors = coil_errors("--trace {number} --servo 1 --draft 0g --duration 90s")
-    last_off = errors.find_last_where(error => error.abs() > 0.0001) else panic("it's never off")
-    expect (last_off > 60 * 20) == is_heavy
+  errors = coil_errors("--trace {number} --servo 1 --draft 0g --duration 90s")
+  last_off = errors.find_last_where(error => error.abs() > 0.0001) else panic("it's never off")
+  expect (last_off > 60 * 20) == is_heavy
 
-    // The time constant is measured over the 2 s after that.
-    seconds = 2.0 / (errors[last_off] / errors[last_off + 40]).ln()
-    expect seconds.is_near(help_figure("the coil's error dies away with a time constant of"), 0.01)
-    expect help_text().contains("a load near the capacity takes over a minute")
-  })
+  // The time constant is measured over the 2 s after that.
+  seconds = 2.0 / (errors[last_off] / errors[last_off + 40]).ln()
+  expect seconds.is_near(help_figure("the coil's error dies away with a time constant of"), 0.01)
+  expect help_text().contains("a load near the capacity takes over a minute")
 }
 
-test "the help says that --draft also sets the door's gust" with scenarios {
-  with_tool(() => {
-    expect help_text().contains("--draft also sets the gust from the door")
-  })
+test "the help says that --draft also sets the door's gust" {
+  expect help_text().contains("--draft also sets the gust from the door")
 }
 
-test "the air pushes on the pan as hard as the help says, as the gust fades" with scenarios {
+test "the air pushes on the pan as hard as the help says, as the gust fades" {
   set_time_limit(120s)
-  with_tool(() => {
-    gust_ratio = help_figure("Its RMS starts at")
-    gust_seconds = help_figure("fades with a time constant of")
+  gust_ratio = help_figure("Its RMS starts at")
+  gust_seconds = help_figure("fades with a time constant of")
 
-    // A fast servo follows the air closely. These weighings are solids, and the draft is a gram.
-    errors = List.filled_by(400, index => {
-      coil_errors("--trace {10 * index + 1} --servo 20 --draft 1g --duration 4s")
-    })
-
-    for tick in [10, 20, 40, 79] {
-      measured = (errors.sum(weighing => weighing[tick].powi(2)) / 400.0).sqrt()
-      gust = gust_ratio * (-0.05 * F64(tick) / gust_seconds).exp()
-      expect (measured / gust.hypot(1.0)).is_near(1.0, 0.1)
-    }
+  // A fast servo follows the air closely. These weighings are solids, and the draft is a gram.
+  errors = List.filled_by(400, index => {
+    coil_errors("--trace {10 * index + 1} --servo 20 --draft 1g --duration 4s")
   })
+
+  for tick in [10, 20, 40, 79] {
+    measured = (errors.sum(weighing => weighing[tick].powi(2)) / 400.0).sqrt()
+    gust = gust_ratio * (-0.05 * F64(tick) / gust_seconds).exp()
+    expect (measured / gust.hypot(1.0)).is_near(1.0, 0.1)
+  }
 }
