@@ -2,27 +2,32 @@
 // README.md. It reads only the command's output, and shares no code with the judge or the scores.
 import decimal
 
-// One row of a trace that has a single candidate. The weight is none in an overload.
-pub data Reading { time: Text, true_grams: Text, shown_grams: Text?, mark: Text }
+// One row of a trace, as a single candidate's column has it. The weight is none in an overload.
+pub data Reading { time: Text, true_grams: Text, coil_grams: Text, shown_grams: Text?, mark: Text }
 
 pub data Trace { number: Int, kind: Text, readings: List<Reading> }
 
-pub fn read_trace(text: Str) -> Trace {
+// Reads the trace of a plain run, for the candidate at this position.
+pub fn read_trace(text: Str, candidate: Int = 0) -> Trace {
   lines = text.lines()
   ["Weighing", number, kind, ..] = lines[0].words().list() else panic("not a trace")
   Trace {
     number: number.to_int() else panic("not a weighing's number"),
     kind: kind.trim_prefix("(").trim_suffix(")."),
-    readings: lines[4..].map(line => read_row(line)),
+    readings: lines[4..].map(line => read_row(line, candidate)),
   }
 }
 
-fn read_row(line: Str) -> Reading {
-  match line.words().list() {
-    [time, true_grams, _, "overload"] => Reading { time, true_grams, shown_grams: none, mark: "" }
-    [time, true_grams, _, shown] => Reading { time, true_grams, shown_grams: shown, mark: "" }
-    [time, true_grams, _, mark, shown] => Reading { time, true_grams, shown_grams: shown, mark }
-    else => panic("not a row of a trace")
+// There are at least two spaces between cells, and just one between a mark and its weight.
+fn read_row(line: Str, candidate: Int) -> Reading {
+  cells = line.split_text("  ").map(cell => cell.trim()).filter(cell => not cell.is_empty())
+  [time, true_grams, coil_grams, ..] = cells else panic("not a row of a trace")
+  unmarked = Reading { time, true_grams, coil_grams, shown_grams: none, mark: "" }
+  match cells[3 + candidate].words().list() {
+    ["overload"] => unmarked
+    [shown] => Reading { ..unmarked, shown_grams: shown }
+    [mark, shown] => Reading { ..unmarked, shown_grams: shown, mark }
+    else => panic("not a cell of a trace")
   }
 }
 

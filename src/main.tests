@@ -18,6 +18,11 @@ fn success(stdout: Str) -> CommandResult { CommandResult { stdout } }
 // What a run gives if it prints this report, and can't recommend any candidate.
 fn no_winner(stdout: Str) -> CommandResult { CommandResult { exit_code: 1, stdout } }
 
+// Runs the command with --trace, and reads back what its first candidate showed.
+fn traced(number: Int, options: Str) -> audit.Trace {
+  audit.read_trace(settle("--trace {number} {options}").stdout)
+}
+
 fn refusal(message: Str) -> CommandResult {
   CommandResult { exit_code: 2, stderr: "settle: {message} (see --help)\n" }
 }
@@ -242,8 +247,8 @@ test "each option of the balance and the room changes the coil's signal" {
     "--seed 2",
   )
   signals = ["", option].map(options => {
-    lines = settle("{options} --trace 3 --duration 1s -f mean:1s:1 -t band:1s:1").stdout.lines()
-    lines[4..].map(line => "{line.words().list()[2]}")
+    trace = traced(3, "{options} --duration 1s -f mean:1s:1 -t band:1s:1")
+    trace.readings.map(reading => reading.coil_grams)
   })
 
   expect signals[0].size == 20 and signals[1].size == 20
@@ -274,16 +279,21 @@ test "options that are out of range are refused" {
 }
 
 test "a trace shows the same false approval as the report" {
-  lines = settle("--trace 2 -f mean:0.5s:2 -t band:50ms:100 -t band:1s:1").stdout
-    .lines()
-    .map(line => line.words().list().join(" "))
-  expect lines.size == 4 + 240
-  expect lines[2..4] == ["mean:0.5s:2 mean:0.5s:2", "s true g coil g band:0.05s:100 band:1s:1"]
-  wrong = lines[4..].filter(line => line.contains("!"))
-  expect wrong.map(line => line.first_bytes(4)) == ["1.30", "1.35", "1.40"]
-  expect wrong[0].starts_with("1.30 38.890948306 ")
-  expect wrong[0].ends_with(" ! 38.8847 38.8847")
-  expect lines[243].ends_with(" * 38.8910 * 38.8910")
+  text = settle("--trace 2 -f mean:0.5s:2 -t band:50ms:100 -t band:1s:1").stdout
+  expect text.lines()[2..4].map(line => line.words().list().join(" "))
+    == ["mean:0.5s:2 mean:0.5s:2", "s true g coil g band:0.05s:100 band:1s:1"]
+
+  hasty = audit.read_trace(text, candidate: 0).readings
+  patient = audit.read_trace(text, candidate: 1).readings
+  expect hasty.size == 240
+  wrong = hasty.filter(reading => reading.mark == "!")
+  expect wrong.map(reading => reading.time) == ["1.30", "1.35", "1.40"]
+  expect wrong[0].true_grams == "38.890948306" and wrong[0].shown_grams == "38.8847"
+  expect patient.all(reading => reading.mark != "!")
+  expect patient[25] == audit.Reading { ..wrong[0], mark: "" }
+  for last in [hasty[239], patient[239]] {
+    expect last.mark == "*" and last.shown_grams == "38.8910"
+  }
 }
 
 test "a false approval late in a long study can be traced by its number" {
@@ -291,25 +301,25 @@ test "a false approval late in a long study can be traced by its number" {
   report = settle("{options} -n 1203").stdout
   listed = table_rows(report, "False approvals,").map(row => row.words().list())
   expect listed.size == 1203 - 120  // all but the overloads
-  trace = audit.read_trace(settle("{options} --trace 1203").stdout)
-  expect trace.false_approvals(200_000) == [listed[listed.size - 1][2..].join(" ")]
+  expect traced(1203, options).false_approvals(200_000) == [listed[listed.size - 1][2..].join(" ")]
 }
 
 test "in a still room, a trace's coil column ends at the true load" {
-  lines = settle("--vibration 0 --draft 0g --noise 0g --trace 1").stdout.lines()
-  expect lines[243].words().list()[..3] == ["12.00", "16.240286381", "16.240286381"]
+  last = traced(1, "--vibration 0 --draft 0g --noise 0g").readings[239]
+  expect [last.time, last.true_grams, last.coil_grams] == ["12.00", "16.240286381", "16.240286381"]
 }
 
 test "a trace of an overload shows no weight and no mark" {
-  result = settle("--trace 10 -f mean:50ms:1 -t band:50ms:99999999")
-  expect result.stdout.lines()[4..].count(line => line.ends_with(" overload")) == 240
+  readings = traced(10, "-f mean:50ms:1 -t band:50ms:99999999").readings
+  expect readings.size == 240
+  expect readings.all(reading => reading.shown_grams is none and reading.mark == "")
 }
 
 test "every weight in a trace is a multiple of an odd step" {
-  result = settle("--trace 3 --step 0.7mg -f lowpass:0.1s:4 -t band:1s:1")
-  expect result.stdout.lines().size == 4 + 240
-  for line in result.stdout.lines()[4..] {
-    weight = line.words().list().last() else panic("an empty row")
+  readings = traced(3, "--step 0.7mg -f lowpass:0.1s:4 -t band:1s:1").readings
+  expect readings.size == 240
+  for reading in readings {
+    weight = reading.shown_grams else panic("no weight is shown")
     expect decimal.read(weight, 4) is some(tenths) and tenths % 7 == 0
   }
 }
@@ -339,7 +349,7 @@ const audited_tests: List<Text> = ["trend:0.1s:99", "band:1s:1"]
 // Traces ten weighings, and checks each reading against the rules for a display.
 fn checked_traces(options: Str, setup: Setup) -> List<audit.Trace> {
   List.filled_by(10, index => {
-    trace = audit.read_trace(settle("{options} --trace {index + 1}").stdout)
+    trace = traced(index + 1, options)
     for reading in trace.readings {
       is_overloaded = audit.nanograms(reading.true_grams) > setup.capacity
       expect (reading.shown_grams is none) == is_overloaded
@@ -948,8 +958,7 @@ test "a filter takes no MASS" {
 test "a trace's marks follow the displayed weight, and not the true load" {
   // The true load is 197.9 g from the start, which would allow 3 digits. The display climbs to it
   // by 2 or 3 digits a reading, so the mark comes and goes from 100 g, and stays from 150 g.
-  options = "--trace 5 --duration 4s --step 1g -f mean:4s:1 -t band:50ms:0:50g"
-  readings = audit.read_trace(settle(options).stdout).readings
+  readings = traced(5, "--duration 4s --step 1g -f mean:4s:1 -t band:50ms:0:50g").readings
   grams = readings.map(reading => reading.shown_grams?.to_int() else panic("not whole grams"))
   expect grams.size == 80 and grams[0] < 50 and grams[79] > 150
   for at in 1..grams.size {
@@ -1020,9 +1029,7 @@ test "held agrees with the traces, and is 100% only if no mark went off again" (
 ) {
   set_time_limit(120s)
   options = "--seed {seed} --duration {50 * ticks}ms -f mean:0.4s:3 -t {steadiness.test_text}"
-  traces = List.filled_by(weighings, index => {
-    audit.read_trace(settle("{options} --trace {index + 1}").stdout)
-  })
+  traces = List.filled_by(weighings, index => traced(index + 1, options))
 
   row = table_rows(settle("{options} -n {weighings}").stdout, "Seconds until")[0]
   held = row.words().list().last() else panic("an empty row")
@@ -1186,18 +1193,18 @@ fn help_figure(words: Str) -> F64 {
   rest.cut(' ').0.to_float() else panic("the help has no number after: {words}")
 }
 
-// Returns the coil's error at each reading of a trace, in grams, with no vibration or noise.
-fn coil_errors(options: Str) -> List<F64> {
-  trace = settle("{options} --vibration 0 --noise 0g -f mean:50ms:1 -t band:50ms:0").stdout
-  trace.lines()[4..].map(line => {
-    [_, load, coil, ..] = line.words().list() else panic("not a row of a trace")
-    (coil.to_float() else panic("not a force")) - (load.to_float() else panic("not a mass"))
+// Returns the coil's error at each reading of a weighing, in grams, with no vibration or noise.
+fn coil_errors(number: Int, options: Str) -> List<F64> {
+  trace = traced(number, "{options} --vibration 0 --noise 0g -f mean:50ms:1 -t band:50ms:0")
+  trace.readings.map(reading => {
+    coil = reading.coil_grams.to_float() else panic("not a force")
+    coil - (reading.true_grams.to_float() else panic("not a mass"))
   })
 }
 
 test "a slow servo settles as slowly as the help says, whatever the load" {
   (number, is_heavy) = each((1, false), (2, false), (5, true), (7, false))
-  errors = coil_errors("--trace {number} --servo 1 --draft 0g --duration 90s")
+  errors = coil_errors(number, "--servo 1 --draft 0g --duration 90s")
   last_off = errors.find_last_where(error => error.abs() > 0.0001) else panic("it's never off")
   expect (last_off > 60 * 20) == is_heavy
 
@@ -1218,7 +1225,7 @@ test "the air pushes on the pan as hard as the help says, as the gust fades" {
 
   // A fast servo follows the air closely. These weighings are solids, and the draft is a gram.
   errors = List.filled_by(400, index => {
-    coil_errors("--trace {10 * index + 1} --servo 20 --draft 1g --duration 4s")
+    coil_errors(10 * index + 1, "--servo 20 --draft 1g --duration 4s")
   })
 
   for tick in [10, 20, 40, 79] {
