@@ -1,4 +1,5 @@
-// These tests run the real main on a simulated machine.
+// Runs the real main on a simulated machine. The tests that use this are in command/, which has a
+// file for each subject.
 import decimal
 import server/scenarios { CommandResult, run_command }
 import ./audit
@@ -6,25 +7,21 @@ import ./audit
 with scenarios
 
 // Runs the command on a new machine.
-fn settle(arguments: Str) -> CommandResult {
+pub fn settle(arguments: Str) -> CommandResult {
   var result = CommandResult {}
   scenarios.run(main, autostart: false, () => { result = run_command(arguments) })
   result
 }
 
 // What a run gives if it prints this text, and recommends a candidate or is a trace.
-fn success(stdout: Str) -> CommandResult { CommandResult { stdout } }
+pub fn success(stdout: Str) -> CommandResult { CommandResult { stdout } }
 
 // What a run gives if it prints this report, and can't recommend any candidate.
-fn no_winner(stdout: Str) -> CommandResult { CommandResult { exit_code: 1, stdout } }
+pub fn no_winner(stdout: Str) -> CommandResult { CommandResult { exit_code: 1, stdout } }
 
 // Runs the command with --trace, and reads back what its first candidate showed.
-fn traced(number: Int, options: Str) -> audit.Trace {
+pub fn traced(number: Int, options: Str) -> audit.Trace {
   audit.read_trace(settle("--trace {number} {options}").stdout)
-}
-
-fn refusal(message: Str) -> CommandResult {
-  CommandResult { exit_code: 2, stderr: "settle: {message} (see --help)\n" }
 }
 
 test "the report lists false approvals, then waits, then the recommendation" {
@@ -261,21 +258,6 @@ test "the built-in filters or tests stand in for whichever weren't given" {
   rows = lines.filter(line => line.contains(">0.05"))
   expect rows.size == count and Set.of(rows.map(row => "{row}")).size == count
   if options.cut(' ').1 is some(name) { expect rows.all(row => row.contains(name)) }
-}
-
-test "options that are out of range are refused" {
-  expect settle("--step 0g") == refusal("--step: must be more than zero")
-  expect settle("--step 200g") == refusal("--capacity must be at least two steps")
-  expect settle("--servo 50") == refusal("--servo: must be from 1 to 20")
-  expect settle("--damping 0") == refusal("--damping: must be from 0.3 to 2")
-  expect settle("--servo {each("0.99", "20.01")}") == refusal("--servo: must be from 1 to 20")
-  expect settle("--damping {each("0.29", "2.01")}") == refusal("--damping: must be from 0.3 to 2")
-  expect settle("--vibration {each("-1", "1000001")}")
-    == refusal("--vibration: must be from 0 to 1000000")
-  expect settle("-n 0") == refusal("--weighings: must be at least 1")
-  expect settle("-t band:1s") == refusal(
-    "--test must be band:TIME:DIGITS or trend:TIME:DIGITS, with a time in steps of 50ms, and may end in :MASS, a mass above zero such as 100g"
-  )
 }
 
 test "a trace shows the same false approval as the report" {
@@ -581,21 +563,6 @@ test "every room that ruled a candidate out is named, in order" {
     That is for a mix of samples. The bound is 20.35% for solids alone, and 36.56% for evaporating samples alone.
 
     """)
-}
-
-test "rooms that don't go together are refused" {
-  trace = each("", "--trace 1")
-  idle = each("--room floor:vibration=600,share=0 --room solvent:share=0", "--room a:share=0")
-  expect settle("{trace} {idle}") == refusal("--room: at least one room needs a share above 0")
-  expect settle("{trace} --room lab --room bench --room lab:noise=0.2mg")
-    == refusal("--room: two rooms have the same name")
-}
-
-test "a bad room is refused, in a message that names the option" {
-  room = each("", "Lab", "-lab", "lab:", "lab:seed=2", "lab:share=1001", "lab:share=1,share=1")
-  result = settle("--room bench --room={room}")
-  expect result.exit_code == 2 and result.stdout == ""
-  expect result.stderr.starts_with("settle: --room must be NAME or NAME:KEY=VALUE,KEY=VALUE. ")
 }
 
 test "a trace shows the weighing in each room" {
@@ -939,20 +906,6 @@ test "a trace names a test with its MASS" {
     1.50  197.884709293  197.880448549     197.8852         197.8852
 
     """)
-}
-
-test "a bad MASS or a fifth part is refused, in a message that names the option" {
-  stability = each("band:2s:1:0g", "trend:2s:1:100", "band:2s:1:", "band:2s:1:100g:1")
-  result = settle("-t {stability}")
-  expect result.exit_code == 2 and result.stdout == ""
-  expect result.stderr.starts_with("settle: --test must be ")
-}
-
-test "a filter takes no MASS" {
-  filter = each("mean:0.5s:3", "lowpass:0.1s:4", "adaptive:1.5s:50")
-  result = settle("-f {filter}:100g")
-  expect result.exit_code == 2 and result.stdout == ""
-  expect result.stderr.starts_with("settle: --filter must be ")
 }
 
 test "a trace's marks follow the displayed weight, and not the true load" {
