@@ -31,6 +31,12 @@ fn read_row(line: Str, candidate: Int) -> Reading {
   }
 }
 
+// Returns the rows of the table that has this title, with one space between their cells.
+pub fn table_rows(text: Str, title: Str) -> List<Text> {
+  section = text.cut_text(title).1 else return []
+  section.cut_text("\n\n").0.lines()[2..].map(line => line.words().list().join(" "))
+}
+
 pub fn nanograms(grams: Str) -> Int { decimal.read(grams, 9) else panic("not a mass") }
 
 fn Reading.error(self) -> Int {
