@@ -70,6 +70,27 @@ test "one evaporating sample is enough for a bound" {
     """)
 }
 
+test "a small bound gets the places that two significant digits need" {
+  expect settle("-n 4000 --duration 0.1s --tolerance 1kg -f mean:50ms:1 -t band:50ms:99999999")
+    == success("""
+      Balance: 220g in steps of 0.1mg, servo 6 Hz, damping 0.8
+      Room:    vibration 60 um/s^2, draft 0.02mg, noise 0.1mg, evaporation up to 0.1mg/s
+      Trials:  4,000 weighings of 0.1s from seed 1, with a tolerance of 1000g
+
+      False approvals: none
+
+      Seconds until the stable mark, leaving out overloads:
+      filter        test                 mean  median   95%  longest  no mark  false  held
+      mean:0.05s:1  band:0.05s:99999999  0.10    0.10  0.10     0.10        0      0  100%
+
+      Recommended: --filter mean:0.05s:1 --test band:0.05s:99999999
+      It marked 3600 of 3600 weighings, with a mean wait of 0.10 s and no false approval.
+      It could still be wrong in up to 0.084% of weighings that last 0.1s (95% confidence). More --weighings narrow that.
+      That is for a mix of samples. The bound is 0.13% for solids alone, and 0.25% for evaporating samples alone.
+
+      """)
+}
+
 test "more rooms don't narrow the bound for either kind" {
   options = "-n 16 -f mean:0.5s:3 -t band:2s:1 -t trend:2s:1"
   rooms = "--room lab:vibration=20,share=3 --room floor:vibration=400,share=0"

@@ -10,7 +10,9 @@ fn refusal(message: Str) -> CommandResult {
 
 test "options that are out of range are refused" {
   expect settle("--step 0g") == refusal("--step: must be more than zero")
-  expect settle("--step 200g") == refusal("--capacity must be at least two steps")
+  expect settle("--capacity 0g") == refusal("--capacity: must be more than zero")
+  expect settle("--step {each("200g", "110.000001g")}")
+    == refusal("--capacity must be at least two steps")
   expect settle("--servo 50") == refusal("--servo: must be from 1 to 20")
   expect settle("--damping 0") == refusal("--damping: must be from 0.3 to 2")
   expect settle("--servo {each("0.99", "20.01")}") == refusal("--servo: must be from 1 to 20")
@@ -20,8 +22,8 @@ test "options that are out of range are refused" {
   expect settle("-n 0") == refusal("--weighings: must be at least 1")
 }
 
-test "a filter takes no MASS" {
-  filter = each("mean:0.5s:3:100g", "lowpass:0.1s:4:100g", "adaptive:1.5s:50:100g")
+test "a filter with a MASS, or a time between two readings, is refused" {
+  filter = each("mean:0.5s:3:100g", "lowpass:0.1s:4:100g", "adaptive:1.5s:50:100g", "mean:75ms:1")
   expect settle("-f {filter}") == refusal(
     "--filter must be mean:TIME:PASSES, lowpass:TIME:PASSES or adaptive:TIME:DIGITS, with a time in steps of 50ms and 1 to 16 passes"
   )

@@ -33,6 +33,36 @@ test "one room is enough to change the report" {
       """)
 }
 
+test "a room may have a single weighing" {
+  expect settle("-n 1 -t band:1s:1 --room bench:share=7") == success("""
+    Balance: 220g in steps of 0.1mg, servo 6 Hz, damping 0.8
+    Room:    bench, share 7: vibration 60 um/s^2, draft 0.02mg, noise 0.1mg, evaporation up to 0.1mg/s
+    Trials:  1 weighing of 12s from seed 1, with a tolerance of 0.2mg
+
+    False approvals: none
+
+    Seconds until the stable mark, leaving out overloads:
+    room   filter            test       mean  median   95%  longest  no mark  false  held
+    bench  mean:0.5s:2       band:1s:1  2.50    2.50  2.50     2.50        0      0  100%
+    bench  mean:0.5s:3       band:1s:1  2.90    2.90  2.90     2.90        0      0  100%
+    bench  lowpass:0.1s:4    band:1s:1  3.15    3.15  3.15     3.15        0      0   22%
+    bench  adaptive:1.5s:50  band:1s:1  2.60    2.60  2.60     2.60        0      0   59%
+
+    Over all rooms, weighted by share:
+    filter            test       mean  ruled out in
+    mean:0.5s:2       band:1s:1  2.50  -
+    mean:0.5s:3       band:1s:1  2.90  -
+    lowpass:0.1s:4    band:1s:1  3.15  -
+    adaptive:1.5s:50  band:1s:1  2.60  -
+
+    Recommended: --filter mean:0.5s:2 --test band:1s:1
+    It marked 1 of 1 weighings in working rooms, with a mean wait of 2.50 s and no false approval in any room.
+    It could still be wrong in up to 98.75% of weighings that last 12s (95% confidence). More --weighings narrow that.
+    That is for solids alone, since no evaporating sample was tried.
+
+    """)
+}
+
 test "a key that's left out has its option's value, even if that comes later" {
   options = "-n 10 --seed 2 -f mean:0.5s:2 -f adaptive:1.5s:50 -t band:1s:1"
   rooms = "--room lab:vibration=10 --room bench-2 --vibration 35"
