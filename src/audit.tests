@@ -105,15 +105,19 @@ pub fn held_cell(traces: [Trace]) -> Text {
   if marks.is_empty() { "-" } else { "{100 * marks.count(is_on => is_on) / marks.size}%" }
 }
 
+pub fn read_percent(figure: Str) -> F64 {
+  figure.strip_suffix("%")?.to_float() else panic("not a percentage")
+}
+
 // The chance that any of these candidates gets through the weighings, if each is wrong this often.
-fn chance_of_luck(percent: F64, weighings: Int, candidates: Int) -> F64 {
+pub fn chance_of_luck(percent: F64, weighings: Int, candidates: Int) -> F64 {
   F64(candidates) * (F64(weighings) * (-percent / 100.0).log1p()).exp()
 }
 
 // Says whether this is the least figure with two decimal places that leaves at most a 5% chance of
 // a clean record by luck. The margin is for a figure that's exact, such as 97.50%.
 pub fn is_bound_for(figure: Str, weighings: Int, candidates: Int) -> Bool {
-  percent = figure.strip_suffix("%")?.to_float() else return false
+  percent = read_percent(figure)
   chance_of_luck(percent, weighings, candidates) <= 0.05 + 1.0e-12
     and chance_of_luck(percent - 0.01, weighings, candidates) > 0.05
 }

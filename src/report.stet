@@ -1,6 +1,7 @@
 // Words a comparison for the terminal. The summary comes last, so that it stays on the screen.
 import decimal
 import unicode { Align }
+import ./confidence { Bounds }
 import ./display { Candidate, grams }
 import ./judge { FalseApproval }
 import ./study { Score, Study, Trial }
@@ -249,47 +250,18 @@ fn recommendation(survey: Survey, outcome: Outcome) -> Text {
   }
 
   // The rooms share their weighings, so the bounds count those of just one.
-  comparison = outcome.findings[0].comparison
-  risk = unseen_percent(study, timed_weighings(comparison.scores[best]))
+  bounds = confidence.bounds(outcome.findings[0].comparison.trials, study.candidates.size)
   """
     Recommended: --filter {candidate.filter} --test {candidate.stability}
     It marked {standing.marked} of {standing.marked + standing.unsettled} weighings{marked_in}, with a mean wait of {overall_mean(standing)} s and no false approval{right_in}.
-    It could still be wrong in up to {upper_bound_text(risk)}% of weighings that last {study.bench.duration} (95% confidence). More --weighings narrow that.
-    {bounds_by_kind(study, comparison.trials)}
+    It could still be wrong in up to {bounds.mix} of weighings that last {study.bench.duration} (95% confidence). More --weighings narrow that.
+    {bounds_by_kind(bounds)}
 
     """
 }
 
-// One kind of sample may go wrong far more often than the mix does, so each gets its own bound.
-fn bounds_by_kind(study: Study, trials: [Trial]) -> Text {
-  solids = trials.count(trial => trial.sample.kind is :solid)
-  evaporating = trials.count(trial => trial.sample.kind is :evaporating)
-  if evaporating == 0 {
-    return "That is for solids alone, since no evaporating sample was tried."
-  }
-
-  for_solids = upper_bound_text(unseen_percent(study, solids))
-  for_evaporating = upper_bound_text(unseen_percent(study, evaporating))
-  "That is for a mix of samples. The bound is {for_solids}% for solids alone, and {for_evaporating}% for evaporating samples alone."
-}
-
-// The highest rate of wrong weighings that could have gone unseen in this many. The 5% risk is
-// shared among the candidates, since with enough of them one would have a clean record by luck.
-fn unseen_percent(study: Study, weighings: Int) -> F64 {
-  risk = 0.05 / F64(study.candidates.size)
-
-  // This is 1 - risk^(1 / weighings), without the subtraction that would lose a small rate's
-  // digits.
-  -100.0 * (risk.ln() / F64(weighings)).expm1()
-}
-
-// Rounds up, so that the bound still holds as it's printed. It has two decimal places, or as many
-// more as two significant digits need.
-fn upper_bound_text(bound: F64) -> Text {
-  require bound > 0.0
-
-  var places = 2
-  while bound * 10.0.powi(places) < 10.0 { places += 1 }
-  scale = 10.0.powi(places)
-  ((bound * scale).ceil() / scale).to_fixed(places)
+fn bounds_by_kind(bounds: Bounds) -> Text {
+  evaporating = bounds.evaporating
+    else return "That is for solids alone, since no evaporating sample was tried."
+  "That is for a mix of samples. The bound is {bounds.solids} for solids alone, and {evaporating} for evaporating samples alone."
 }

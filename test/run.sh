@@ -75,6 +75,12 @@ That is for a mix of samples. The bound is 0.50% for solids alone, and 1.00% for
 END
 cmp expected out
 
+# A long clean record doesn't promise that the candidate is never wrong.
+for run in 70000:0.0048 23000:0.015; do
+  expect_exit 0 -n "${run%:*}" --duration 0.1s --tolerance 1kg -f mean:50ms:1 -t band:50ms:99999999
+  grep -qF "It could still be wrong in up to ${run#*:}% of weighings" out
+done
+
 # Many rooms each get their line and their row.
 expect_exit 0 -n 1 -f mean:0.5s:3 -t band:1s:1 $(seq -f '--room r%g:share=1000' 2000)
 [ "$(grep -c '^Room: ' out)" = 2000 ]
