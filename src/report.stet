@@ -7,6 +7,7 @@ import ./judge { FalseApproval }
 import ./study { Score, Study, Trial }
 import ./survey { Finding, Outcome, Site, Standing, Survey }
 import ./units { exact_grams, seconds }
+import ./waits
 import ./weighing { Bench }
 
 pub fn comparison_text(survey: Survey, outcome: Outcome) -> Text {
@@ -171,10 +172,10 @@ fn waiting_times(survey: Survey, findings: [Finding]) -> Text {
       cells: List<Text> = [
         "{candidate.filter}",
         "{candidate.stability}",
-        mean_wait(score),
-        percentile_wait(study, score, 50),
-        percentile_wait(study, score, 95),
-        percentile_wait(study, score, 100),
+        "{waits.mean(score)}",
+        "{waits.percentile(score, 50, study.bench.duration)}",
+        "{waits.percentile(score, 95, study.bench.duration)}",
+        "{waits.percentile(score, 100, study.bench.duration)}",
         "{score.unsettled}",
         "{score.false_approvals}",
         if score.hold.percent() is some(percent) { "{percent}%" } else { "-" },
@@ -193,40 +194,15 @@ fn overall(study: Study, standings: [Standing]) -> Text {
   for at, candidate in study.candidates {
     standing = standings[at]
     rooms = if standing.ruled_out_in.is_empty() { "-" } else { standing.ruled_out_in.join(",") }
-    rows.push(["{candidate.filter}", "{candidate.stability}", overall_mean(standing), rooms])
+    rows.push([
+      "{candidate.filter}",
+      "{candidate.stability}",
+      "{waits.overall_mean(standing)}",
+      rooms,
+    ])
   }
 
   "Over all rooms, weighted by share:\n" + unicode.format_table(rows, [:left, :left, :right, :left])
-}
-
-// The first weighing is never an overload, so this is at least 1.
-fn timed_weighings(score: Score) -> Int { score.waits.size + score.unsettled }
-
-fn mean_wait(score: Score) -> Text {
-  mean_text(score.total_wait, timed_weighings(score), is_bound: score.unsettled > 0)
-}
-
-fn overall_mean(standing: Standing) -> Text {
-  mean_text(standing.weighted_wait, standing.weighted_count, is_bound: standing.unsettled > 0)
-}
-
-// If a weighing ended without a mark, the real mean is longer than this, which ">" shows. It's then
-// rounded down, so that it still holds as it's printed.
-fn mean_text(total_ticks: Int, count: Int, is_bound: Bool) -> Text {
-  rounding: Round = if is_bound { :floor } else { :half_even }
-  hundredths =
-    total_ticks.mul_div(units.tick_ms, 10 * count, rounding) else panic("no weighing was timed")
-  "{if is_bound { ">" } else { "" }}{decimal.text(hundredths, 2)}"
-}
-
-// The shortest wait within which this percentage of the weighings got their mark.
-fn percentile_wait(study: Study, score: Score, percent: Int) -> Text {
-  rank = (timed_weighings(score) * percent).ceil_div(100)
-  if rank > score.waits.size {
-    ">{seconds(study.bench.duration.ticks)}"
-  } else {
-    seconds(score.waits[rank - 1])
-  }
 }
 
 fn recommendation(survey: Survey, outcome: Outcome) -> Text {
@@ -253,7 +229,7 @@ fn recommendation(survey: Survey, outcome: Outcome) -> Text {
   bounds = confidence.bounds(outcome.findings[0].comparison.trials, study.candidates.size)
   """
     Recommended: --filter {candidate.filter} --test {candidate.stability}
-    It marked {standing.marked} of {standing.marked + standing.unsettled} weighings{marked_in}, with a mean wait of {overall_mean(standing)} s and no false approval{right_in}.
+    It marked {standing.marked} of {standing.marked + standing.unsettled} weighings{marked_in}, with a mean wait of {waits.overall_mean(standing)} s and no false approval{right_in}.
     It could still be wrong in up to {bounds.mix} of weighings that last {study.bench.duration} (95% confidence). More --weighings narrow that.
     {bounds_by_kind(bounds)}
 

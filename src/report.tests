@@ -1,73 +1,21 @@
-import ./benches { bench_in, careful, mass, still_room, study_in }
-import ./stability { Limit }
-import ./study { Comparison, Hold }
+import ./benches { bench_in, careful, still_room, study_in }
+import ./study { Hold }
 import ./units { Span }
 
-fn study_of(candidates: Int) -> Study {
-  candidate = Candidate {
-    filter: :mean(Span { ticks: 1 }, 1),
-    stability: :band(Span { ticks: 1 }, Limit { digits: 0 }),
-  }
-
-  Study {
-    bench: bench_in(still_room()),
-    weighings: 1,
-    step: mass("0.1mg"),
-    tolerance: mass("0.2mg"),
-    candidates: List.filled(candidates, candidate),
-  }
-}
-
-// The outcome of a plain run whose first candidate was recommended with this score.
-fn won_with(score: Score) -> Outcome {
-  site = Site { name: "", share: 1, room: still_room() }
-  findings: List<Finding> = [
-    Finding { site, comparison: Comparison { trials: [], scores: [score] } },
-  ]
-  Outcome { findings, standings: [survey.standing(findings, 0)], recommended: 0 }
-}
-
-test "a wait that may be longer than it was watched for says so" {
-  score = Score { waits: [10, 20, 30], unsettled: 1, total_wait: 180, false_approvals: 0 }
-  expect mean_wait(score) == ">2.25"
-  expect [50, 75, 76, 100].map(percent => percentile_wait(study_of(1), score, percent))
-    == ["1.00", "1.50", ">6.00", ">6.00"]
-}
-
-type Wait = Int where 1 <= it <= 120
-
-test "a printed mean holds, however soon the missing marks would have come" (
-  waits: List<Wait>,
-  unsettled: u8,
-) {
-  count = waits.size + unsettled
-  if count == 0 { return }
-  marked = waits.map(wait => Int(wait)).sorted()
-  total_wait = marked.sum() + 120 * Int(unsettled)
-  text = mean_wait(Score { waits: marked, unsettled, total_wait, false_approvals: 0 })
-
-  // These totals are in hundredths of a second, of which a tick has five.
-  printed = count * (decimal.read(text.trim_prefix(">"), 2) else panic("not a time"))
-  watched = 5 * total_wait
-  expect text.starts_with(">") == (unsettled > 0)
-  if unsettled > 0 {
-    expect watched - count < printed <= watched
-  } else {
-    expect 2 * (printed - watched).abs() <= count
-  }
-}
-
-test "the summary gives the median, the 95th percentile and the longest wait" {
-  waits = List.filled_by(200, index => index + 1)
+test "the table of waits gives the median, the 95th percentile and the longest wait" {
+  // Of 222 weighings, 200 aren't overloads. Each of those waits a tick longer than the last.
+  bench = Bench { ..bench_in(still_room()), duration: Span { ticks: 240 } }
+  study = Study { ..study_in(still_room(), [careful()]), bench, weighings: 222 }
+  ticks = List.filled_by(200, index => index + 1)
   score = Score {
-    waits,
+    waits: ticks,
     unsettled: 0,
-    total_wait: waits.sum(),
+    total_wait: ticks.sum(),
     false_approvals: 1234,
-    hold: Hold { readings: 1000, lapses: 1 },
+    hold: Hold { readings: ticks.sum(wait => 241 - wait), lapses: 1 },
   }
 
-  text = waiting_times(Survey.plain(study_of(1)), won_with(score).findings)
+  text = waiting_times(Survey.plain(study), [survey.found("", 1, [score])])
   expect text.lines()[2].words().list()[3..] == ["5.00", "9.50", "10.00", "0", "1234", "99%"]
 }
 

@@ -10,7 +10,8 @@ fn waited(ticks: Int, unsettled: Int = 0, false_approvals: Int = 0) -> Score {
   }
 }
 
-fn found(name: Str, share: Share, scores: [Score]) -> Finding {
+// What a room found, for tests that need only its scores.
+pub fn found(name: Str, share: Share, scores: [Score]) -> Finding {
   Finding {
     site: Site { name, share, room: still_room() },
     comparison: Comparison { trials: [], scores },
