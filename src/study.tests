@@ -1,33 +1,8 @@
 import ./benches { brisk, candidate, careful, endless, lively_room, reckless, still_room, study_in }
-import ./survey { Finding, Site, Survey }
-import ./units { Span }
 
-fn recommended(study: Study) -> Int? { Survey.plain(study).compare().recommended }
-
-test "the quickest candidate loses if it's ever wrong" {
-  study = study_in(still_room(), [reckless(), careful(), brisk()])
-  comparison = study.compare()
-  expect comparison.scores[0].total_wait < comparison.scores[1].total_wait
-  expect comparison.scores.map(each_score => each_score.false_approvals > 0) == [true, false, false]
-  expect recommended(study) == 2
-}
-
-test "a candidate that never shows the mark isn't recommended" {
-  study = study_in(still_room(), [endless(), reckless()])
-  expect study.compare().scores[0]
+test "a weighing with no mark counts as its whole duration, and an overload doesn't count" {
+  expect study_in(still_room(), [endless(), reckless()]).compare().scores[0]
     == Score { waits: [], unsettled: 9, total_wait: 9 * 120, false_approvals: 0 }
-  expect recommended(study) is none
-}
-
-test "a tie goes to the earlier candidate" {
-  expect recommended(study_in(still_room(), [careful(), brisk(), brisk()])) == 1
-}
-
-test "of the candidates that qualify, the quickest wins wherever it's listed" {
-  var candidates: List<Candidate> = [careful(), endless(), reckless()]
-  at = each(0..=3)
-  candidates.insert(at, brisk())
-  expect recommended(study_in(still_room(), candidates)) == at
 }
 
 test "giving up on weighings doesn't make a candidate look quick" {
@@ -53,32 +28,10 @@ test "giving up on weighings doesn't make a candidate look quick" {
     false_approvals: 0,
     hold: Hold { readings: 71 + 81 },
   }
-
-  site = Site { name: "", share: 1, room: still_room() }
-  findings = [Finding { site, comparison: Comparison { trials: [], scores } }]
-  expect survey.recommend([0, 1].map(at => survey.standing(findings, at))) == 1
 }
 
 fn settled(first_stable_tick: Int?) -> Verdict {
   Verdict { first_stable_tick, false_approvals: [] }
-}
-
-// Most watches of these lengths end while some of the weighings are still waiting for the mark.
-type ShortWatch = Int where 10 <= it <= 80
-
-test "the recommended candidate's waits are the ones that a longer watch finds" (
-  seed: Int,
-  ticks: ShortWatch,
-) {
-  room = each(still_room(), lively_room())
-  long = study_in(room, [brisk(), careful()], seed)
-  short = Study { ..long, bench: Bench { ..long.bench, duration: Span { ticks } } }
-  outcome = Survey.plain(short).compare()
-  best = outcome.recommended else return
-  comparison = outcome.findings[0].comparison
-  longer = long.compare().scores[best]
-  expect comparison.scores[best].waits == longer.waits
-  expect comparison.scores[best].total_wait == longer.total_wait
 }
 
 test "a candidate's score doesn't depend on its rivals" {

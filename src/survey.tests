@@ -1,4 +1,5 @@
-import ./benches { brisk, careful, lively_room, reckless, still_room, study_in }
+import ./benches { brisk, careful, endless, lively_room, reckless, still_room, study_in }
+import ./units { Span }
 
 // A score with two weighings.
 fn waited(ticks: Int, unsettled: Int = 0, false_approvals: Int = 0) -> Score {
@@ -20,6 +21,55 @@ pub fn found(name: Str, share: Share, scores: [Score]) -> Finding {
 
 fn winner_of_two(findings: [Finding]) -> Int? {
   recommend([0, 1].map(at => standing(findings, at)))
+}
+
+fn recommended(study: Study) -> Int? { Survey.plain(study).compare().recommended }
+
+test "the quickest candidate loses if it's ever wrong" {
+  study = study_in(still_room(), [reckless(), careful(), brisk()])
+  comparison = study.compare()
+  expect comparison.scores[0].total_wait < comparison.scores[1].total_wait
+  expect comparison.scores.map(each_score => each_score.false_approvals > 0) == [true, false, false]
+  expect recommended(study) == 2
+}
+
+test "a tie goes to the earlier candidate" {
+  expect recommended(study_in(still_room(), [careful(), brisk(), brisk()])) == 1
+}
+
+test "of the candidates that qualify, the quickest wins wherever it's listed" {
+  var candidates: List<Candidate> = [careful(), endless(), reckless()]
+  at = each(0..=3)
+  candidates.insert(at, brisk())
+  expect recommended(study_in(still_room(), candidates)) == at
+}
+
+test "a candidate that never shows the mark isn't recommended" {
+  expect recommended(study_in(still_room(), [endless(), reckless()])) is none
+}
+
+test "a candidate that gives up on a weighing loses, however quick it is in the others" {
+  quitter = Score { waits: [10], unsettled: 1, total_wait: 110, false_approvals: 0 }
+  steady = Score { waits: [20, 30], unsettled: 0, total_wait: 50, false_approvals: 0 }
+  expect winner_of_two([found("lab", 1, [quitter, steady])]) == 1
+}
+
+// Most watches of these lengths end while some of the weighings are still waiting for the mark.
+type ShortWatch = Int where 10 <= it <= 80
+
+test "the recommended candidate's waits are the ones that a longer watch finds" (
+  seed: Int,
+  ticks: ShortWatch,
+) {
+  room = each(still_room(), lively_room())
+  long = study_in(room, [brisk(), careful()], seed)
+  short = Study { ..long, bench: Bench { ..long.bench, duration: Span { ticks } } }
+  outcome = Survey.plain(short).compare()
+  best = outcome.recommended else return
+  comparison = outcome.findings[0].comparison
+  longer = long.compare().scores[best]
+  expect comparison.scores[best].waits == longer.waits
+  expect comparison.scores[best].total_wait == longer.total_wait
 }
 
 test "any room rules out by a false approval, and only a working one by a missing mark" {
@@ -64,6 +114,7 @@ test "each room is compared as it would be alone, in whatever order" {
   lively = Site { name: "lively", share: 0, room: lively_room() }
   sites: List<Site> = if each(true, false) { [still, lively] } else { [lively, still] }
   outcome = Survey { base: study_in(still_room(), candidates), sites }.compare()
-  expect outcome.findings
-    == sites.map(site => Finding { site, comparison: study_in(site.room, candidates).compare() })
+  expect outcome.findings.map(finding => finding.site) == sites
+  expect outcome.findings.map(finding => finding.comparison)
+    == sites.map(site => study_in(site.room, candidates).compare())
 }
