@@ -5,22 +5,27 @@ import ./pan { Design }
 import ./stability { Test }
 import ./study { Study }
 import ./units { Mass, Span }
-import ./weighing { Bench, Room }
+import ./weighing { Bench, Conditions }
 
 pub fn mass(text: Str) -> Mass { Mass.read(text) else panic("not a mass") }
 
-pub fn still_room() -> Room {
-  Room { vibration: 0.0, draft: mass("0g"), noise: mass("0g"), evaporation: mass("0g") }
+pub fn still_room() -> Conditions {
+  Conditions { vibration: 0.0, draft: mass("0g"), noise: mass("0g"), evaporation: mass("0g") }
 }
 
-pub fn lively_room() -> Room {
-  Room { vibration: 60.0, draft: mass("0.05mg"), noise: mass("0.1mg"), evaporation: mass("0.5mg") }
+pub fn lively_room() -> Conditions {
+  Conditions {
+    vibration: 60.0,
+    draft: mass("0.05mg"),
+    noise: mass("0.1mg"),
+    evaporation: mass("0.5mg"),
+  }
 }
 
 // A 200 g balance, with weighings that last 6 s.
-pub fn bench_in(room: Room, seed: Int = 1) -> Bench {
+pub fn bench_in(conditions: Conditions, seed: Int = 1) -> Bench {
   design = Design { capacity: mass("200g"), servo_hz: 6.0, servo_damping: 0.8 }
-  Bench { design, room, duration: Span { ticks: 120 }, seed }
+  Bench { design, conditions, duration: Span { ticks: 120 }, seed }
 }
 
 pub fn candidate(filter_text: Str, test_text: Str) -> Candidate {
@@ -30,9 +35,9 @@ pub fn candidate(filter_text: Str, test_text: Str) -> Candidate {
   }
 }
 
-pub fn study_in(room: Room, candidates: [Candidate], seed: Int = 1) -> Study {
+pub fn study_in(conditions: Conditions, candidates: [Candidate], seed: Int = 1) -> Study {
   Study {
-    bench: bench_in(room, seed),
+    bench: bench_in(conditions, seed),
     weighings: 10,
     step: mass("0.1mg"),
     tolerance: mass("0.2mg"),

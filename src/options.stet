@@ -8,7 +8,7 @@ import ./stability { Limit, Test }
 import ./study { Count, Study }
 import ./survey { Survey }
 import ./units { Mass, Span }
-import ./weighing { Bench, Room, Vibration }
+import ./weighing { Bench, Conditions, Vibration }
 
 // Simulates a precision balance, and tries every filter with every stability test on the same
 // seeded weighings. It lists each false approval, and recommends the quickest candidate that had
@@ -131,9 +131,15 @@ pub fn Options.study(self) -> Study {
   claim result.bench.duration == @duration
 
   design = Design { capacity: @capacity, servo_hz: @servo, servo_damping: @damping }
-  room = Room { vibration: @vibration, draft: @draft, noise: @noise, evaporation: @evaporation }
+  conditions = Conditions {
+    vibration: @vibration,
+    draft: @draft,
+    noise: @noise,
+    evaporation: @evaporation,
+  }
+
   Study {
-    bench: Bench { design, room, duration: @duration, seed: @seed },
+    bench: Bench { design, conditions, duration: @duration, seed: @seed },
     weighings: @weighings,
     step: @step,
     tolerance: @tolerance else Mass { nanograms: 2 * @step.nanograms },
@@ -146,31 +152,31 @@ pub fn Options.survey(self) -> Survey {
 
   // Without --room, all of the work is done in the room that the other options describe.
   claim if @rooms.is_empty() {
-    result.sites.size == 1
-      and result.sites[0].share == 1
-      and identical(result.study_at(result.sites[0]), @study())
+    result.rooms.size == 1
+      and result.rooms[0].share == 1
+      and identical(result.study_at(result.rooms[0]), @study())
   }
 
   // Otherwise each room gets the study of a plain run with its values, whatever the others are.
-  claim if not @rooms.is_empty() { result.sites.size == @rooms.size }
-  claim every index, room in @rooms {
-    site = result.sites[index]
+  claim if not @rooms.is_empty() { result.rooms.size == @rooms.size }
+  claim every index, option in @rooms {
+    room = result.rooms[index]
     plain = Options {
       ..self,
       rooms: [],
-      vibration: room.vibration else @vibration,
-      draft: room.draft else @draft,
-      noise: room.noise else @noise,
-      evaporation: room.evaporation else @evaporation,
+      vibration: option.vibration else @vibration,
+      draft: option.draft else @draft,
+      noise: option.noise else @noise,
+      evaporation: option.evaporation else @evaporation,
     }
 
-    site.name == room.name
-      and site.share == (room.share else 1)
-      and identical(result.study_at(site), plain.study())
+    room.name == option.name
+      and room.share == (option.share else 1)
+      and identical(result.study_at(room), plain.study())
   }
 
   base = @study()
   if @rooms.is_empty() { return Survey.plain(base) }
-  sites = @rooms.map(room => room.site(base.bench.room))
-  Survey { base, sites }
+  rooms = @rooms.map(option => option.room(base.bench.conditions))
+  Survey { base, rooms }
 }

@@ -5,7 +5,7 @@ import ./confidence { Bounds }
 import ./display { Candidate, grams }
 import ./judge { FalseApproval }
 import ./study { Score, Study, Trial }
-import ./survey { Finding, Outcome, Site, Standing, Survey }
+import ./survey { Finding, Outcome, Room, Standing, Survey }
 import ./units { exact_grams, seconds }
 import ./waits
 import ./weighing { Bench }
@@ -34,16 +34,16 @@ fn settings(survey: Survey) -> Text {
   Bench { design, duration, seed, .. } = study.bench
   """
     Balance: {design.capacity} in steps of {study.step}, servo {design.servo_hz} Hz, damping {design.servo_damping}
-    {survey.sites.map(site => room_line(survey, site)).join("\n")}
+    {survey.rooms.map(room => room_line(survey, room)).join("\n")}
     Trials:  {study.weighings.with_noun("weighing", "weighings")} of {duration} from seed {seed}, with a tolerance of {study.tolerance}
 
     """
 }
 
-pub fn room_line(survey: Survey, site: Site) -> Text {
-  Site { name, share, room } = site
+pub fn room_line(survey: Survey, room: Room) -> Text {
+  Room { name, share, conditions } = room
   label = if survey.is_plain { "" } else { "{name}, share {share}: " }
-  "Room:    {label}vibration {room.vibration} um/s^2, draft {room.draft}, noise {room.noise}, evaporation up to {room.evaporation}/s"
+  "Room:    {label}vibration {conditions.vibration} um/s^2, draft {conditions.draft}, noise {conditions.noise}, evaporation up to {conditions.evaporation}/s"
 }
 
 // Puts the room's column before the others, except in a plain run.
@@ -114,14 +114,14 @@ fn approval_rows(survey: Survey, finding: Finding) -> List<List<Text>> {
   claim every row, occasion in listed {
     result[row] == room_first(
       survey,
-      finding.site.name,
+      finding.room.name,
       approval_row(survey.base, finding.comparison.trials, occasion),
     )
   }
 
   trials = finding.comparison.trials
   occasions(survey.base, trials).map(
-    occasion => room_first(survey, finding.site.name, approval_row(survey.base, trials, occasion))
+    occasion => room_first(survey, finding.room.name, approval_row(survey.base, trials, occasion))
   )
 }
 
@@ -180,7 +180,7 @@ fn waiting_times(survey: Survey, findings: [Finding]) -> Text {
         "{score.false_approvals}",
         if score.hold.percent() is some(percent) { "{percent}%" } else { "-" },
       ]
-      rows.push(room_first(survey, finding.site.name, cells))
+      rows.push(room_first(survey, finding.room.name, cells))
     }
   }
 

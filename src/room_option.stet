@@ -1,7 +1,7 @@
 // One --room option, such as lab:vibration=20,share=3.
-import ./survey { Share, Site }
+import ./survey { Share, Room }
 import ./units { Mass }
-import ./weighing { Room, Vibration }
+import ./weighing { Conditions, Vibration }
 
 // A key that was left out is none.
 pub data RoomOption {
@@ -55,14 +55,14 @@ pub RoomOption is FromText {
   }
 }
 
-// Fills in the keys that were left out from `usual`, which is the room of a plain run.
-pub fn RoomOption.site(self, usual: Room) -> Site {
-  room = Room {
+// Fills in the keys that were left out from `usual`, the conditions of a plain run.
+pub fn RoomOption.room(self, usual: Conditions) -> Room {
+  conditions = Conditions {
     vibration: @vibration else usual.vibration,
     draft: @draft else usual.draft,
     noise: @noise else usual.noise,
     evaporation: @evaporation else usual.evaporation,
   }
 
-  Site { name: @name, share: @share else 1, room }
+  Room { name: @name, share: @share else 1, conditions }
 }

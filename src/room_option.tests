@@ -1,28 +1,34 @@
 import ./benches { lively_room, mass }
 
-fn site_of(text: Str) -> Site {
-  (RoomOption.read(text) else panic("not a room")).site(lively_room())
+fn room_of(text: Str) -> Room {
+  (RoomOption.read(text) else panic("not a room")).room(lively_room())
 }
 
 test "a name alone is the usual room, with a share of 1" {
   name = each("a", "z", "bench-2", "a09-", "share")
-  expect site_of(name) == Site { name, share: 1, room: lively_room() }
+  expect room_of(name) == Room { name, share: 1, conditions: lively_room() }
 }
 
 test "each key sets its own value, and no other" {
   usual = lively_room()
-  expect site_of("a:vibration=0").room == Room { ..usual, vibration: 0.0 }
-  expect site_of("a:draft=0g").room == Room { ..usual, draft: mass("0g") }
-  expect site_of("a:noise=5ug").room == Room { ..usual, noise: mass("5ug") }
-  expect site_of("a:evaporation=1kg").room == Room { ..usual, evaporation: mass("1kg") }
+  expect room_of("a:vibration=0").conditions == Conditions { ..usual, vibration: 0.0 }
+  expect room_of("a:draft=0g").conditions == Conditions { ..usual, draft: mass("0g") }
+  expect room_of("a:noise=5ug").conditions == Conditions { ..usual, noise: mass("5ug") }
+  expect room_of("a:evaporation=1kg").conditions == Conditions { ..usual, evaporation: mass("1kg") }
   share = each(0, 1000)
-  expect site_of("a:share={share}") == Site { name: "a", share, room: usual }
+  expect room_of("a:share={share}") == Room { name: "a", share, conditions: usual }
 }
 
 test "the keys may come in any order" {
-  room = Room { vibration: 1.5, draft: mass("2mg"), noise: mass("3mg"), evaporation: mass("4mg") }
-  expect site_of("lab:share=5,evaporation=4mg,noise=3mg,draft=2mg,vibration=1.5")
-    == Site { name: "lab", share: 5, room }
+  conditions = Conditions {
+    vibration: 1.5,
+    draft: mass("2mg"),
+    noise: mass("3mg"),
+    evaporation: mass("4mg"),
+  }
+
+  expect room_of("lab:share=5,evaporation=4mg,noise=3mg,draft=2mg,vibration=1.5")
+    == Room { name: "lab", share: 5, conditions }
 }
 
 test "a bad name is refused" {

@@ -3,21 +3,21 @@ import ./display { Candidate }
 import ./study {
   Comparison, Score, Study, is_always_right, leaves_nobody_waiting, marks_every_weighing,
 }
-import ./weighing { Bench, Room }
+import ./weighing { Bench, Conditions }
 
 // How much of the work is done in a room.
 pub type Share = Int where 0 <= it <= 1000
 
 // A room that the balance may stand in.
-pub data Site { name: Text, share: Share, room: Room }
+pub data Room { name: Text, share: Share, conditions: Conditions }
 
-// Each site gets the base study, with its own room in place of that study's. A plain
+// Each room gets the base study, with its own conditions in place of that study's. A plain
 // run is one without --room, and its report names no room.
-pub data Survey { base: Study, sites: List<Site>, is_plain: Bool = false }
+pub data Survey { base: Study, rooms: List<Room>, is_plain: Bool = false }
 
-pub data Finding { site: Site, comparison: Comparison }
+pub data Finding { room: Room, comparison: Comparison }
 
-// How a candidate did over all the sites. Its overall mean is weighted_wait / weighted_count.
+// How a candidate did over all the rooms. Its overall mean is weighted_wait / weighted_count.
 pub data Standing {
   marked: Int = 0,          // weighings in working rooms that got the mark
   unsettled: Int = 0,       // and those that didn't, leaving out overloads
@@ -26,25 +26,25 @@ pub data Standing {
   ruled_out_in: List<Text> = [],
 }
 
-// The findings are in the order of the sites. The standings are in the order of the candidates, and
+// The findings are in the order of the rooms. The standings are in the order of the candidates, and
 // `recommended` is a position in that order.
 pub data Outcome { findings: List<Finding>, standings: List<Standing>, recommended: Int? }
 
 // A plain run has just the study's own room, where all of the work is done.
 pub fn Survey.plain(take base: Study) -> Survey {
-  sites: List<Site> = [Site { name: "", share: 1, room: base.bench.room }]
-  Survey { base, sites, is_plain: true }
+  rooms: List<Room> = [Room { name: "", share: 1, conditions: base.bench.conditions }]
+  Survey { base, rooms, is_plain: true }
 }
 
-pub fn Survey.study_at(self, site: Site) -> Study {
-  Study { ..@base, bench: Bench { ..@base.bench, room: site.room } }
+pub fn Survey.study_at(self, room: Room) -> Study {
+  Study { ..@base, bench: Bench { ..@base.bench, conditions: room.conditions } }
 }
 
-fn Site.is_working(self) -> Bool { @share > 0 }
+fn Room.is_working(self) -> Bool { @share > 0 }
 
 // The trials can't say how long a missing mark would have taken, or whether it would have been
 // right. But where no work is done, a balance may fairly hold the mark back.
-fn Site.rules_out(self, score: Score) -> Bool {
+fn Room.rules_out(self, score: Score) -> Bool {
   score.false_approvals != 0 or (@is_working() and score.unsettled != 0)
 }
 
@@ -54,7 +54,7 @@ spec fn Finding.score(self, at: Int) -> Score {
 }
 
 spec fn weighted_wait(findings: [Finding], at: Int) -> Int {
-  findings.sum(finding => finding.site.share * finding.score(at).total_wait)
+  findings.sum(finding => finding.room.share * finding.score(at).total_wait)
 }
 
 // Adds up the scores of the candidate at this position.
@@ -62,19 +62,19 @@ pub fn standing(findings: [Finding], at: Int) -> Standing {
   claim result.weighted_wait == weighted_wait(findings, at)
   claim result.ruled_out_in.is_empty() == every finding in findings {
     finding.score(at).false_approvals == 0
-      and (finding.site.share == 0 or finding.score(at).unsettled == 0)
+      and (finding.room.share == 0 or finding.score(at).unsettled == 0)
   }
 
   var total = Standing {}
   for finding in findings {
-    site = finding.site
+    room = finding.room
     score = finding.comparison.scores[at]
-    if site.rules_out(score) { total.ruled_out_in.push(site.name) }
-    if not site.is_working() { continue }
+    if room.rules_out(score) { total.ruled_out_in.push(room.name) }
+    if not room.is_working() { continue }
     total.marked += score.waits.size
     total.unsettled += score.unsettled
-    total.weighted_wait += site.share * score.total_wait
-    total.weighted_count += site.share * (score.waits.size + score.unsettled)
+    total.weighted_wait += room.share * score.total_wait
+    total.weighted_count += room.share * (score.waits.size + score.unsettled)
   }
 
   total
@@ -116,18 +116,18 @@ pub fn recommend(standings: [Standing]) -> Int? {
 // The candidate never marked a wrong weight in any room, and marked every weighing in a working
 // room that wasn't an overload.
 spec fn qualifies(survey: Survey, candidate: Candidate) -> Bool {
-  every site in survey.sites {
-    is_always_right(survey.study_at(site), candidate)
-      and (site.share == 0 or marks_every_weighing(survey.study_at(site), candidate))
+  every room in survey.rooms {
+    is_always_right(survey.study_at(room), candidate)
+      and (room.share == 0 or marks_every_weighing(survey.study_at(room), candidate))
   }
 }
 
 pub fn Survey.compare(self) -> Outcome uses nothing {
   // Each room is compared just as it would be alone.
-  claim result.findings.size == @sites.size
-  claim every index, site in @sites {
-    identical(result.findings[index].site, site)
-      and result.findings[index].comparison == @study_at(site).compare()
+  claim result.findings.size == @rooms.size
+  claim every index, room in @rooms {
+    identical(result.findings[index].room, room)
+      and result.findings[index].comparison == @study_at(room).compare()
   }
 
   // Every mean has the same divisor, so the least weighted wait is the least overall mean.
@@ -144,13 +144,13 @@ pub fn Survey.compare(self) -> Outcome uses nothing {
 
   // The recommended candidate was never wrong anywhere, and left nobody waiting where work is done.
   claim if result.recommended is some(best) {
-    every site in @sites { is_always_right(@study_at(site), @base.candidates[best]) }
+    every room in @rooms { is_always_right(@study_at(room), @base.candidates[best]) }
   }
 
   claim if result.recommended is some(best) {
-    every site in @sites {
-      if site.share > 0 {
-        leaves_nobody_waiting(@study_at(site), @base.candidates[best])
+    every room in @rooms {
+      if room.share > 0 {
+        leaves_nobody_waiting(@study_at(room), @base.candidates[best])
       }
     }
   }
@@ -164,7 +164,7 @@ pub fn Survey.compare(self) -> Outcome uses nothing {
     }
   }
 
-  findings = @sites.map(site => Finding { site, comparison: @study_at(site).compare() })
+  findings = @rooms.map(room => Finding { room, comparison: @study_at(room).compare() })
   standings = List.filled_by(@base.candidates.size, at => standing(findings, at))
   recommended = recommend(standings)
   Outcome { findings, standings, recommended }

@@ -14,7 +14,7 @@ fn waited(ticks: Int, unsettled: Int = 0, false_approvals: Int = 0) -> Score {
 // What a room found, for tests that need only its scores.
 pub fn found(name: Str, share: Share, scores: [Score]) -> Finding {
   Finding {
-    site: Site { name, share, room: still_room() },
+    room: Room { name, share, conditions: still_room() },
     comparison: Comparison { trials: [], scores },
   }
 }
@@ -61,8 +61,8 @@ test "the recommended candidate's waits are the ones that a longer watch finds" 
   seed: Int,
   ticks: ShortWatch,
 ) {
-  room = each(still_room(), lively_room())
-  long = study_in(room, [brisk(), careful()], seed)
+  conditions = each(still_room(), lively_room())
+  long = study_in(conditions, [brisk(), careful()], seed)
   short = Study { ..long, bench: Bench { ..long.bench, duration: Span { ticks } } }
   outcome = Survey.plain(short).compare()
   best = outcome.recommended else return
@@ -110,11 +110,11 @@ test "none is recommended if each candidate is ruled out somewhere" {
 
 test "each room is compared as it would be alone, in whatever order" {
   candidates = [reckless(), brisk(), careful()]
-  still = Site { name: "still", share: 2, room: still_room() }
-  lively = Site { name: "lively", share: 0, room: lively_room() }
-  sites: List<Site> = if each(true, false) { [still, lively] } else { [lively, still] }
-  outcome = Survey { base: study_in(still_room(), candidates), sites }.compare()
-  expect outcome.findings.map(finding => finding.site) == sites
+  still = Room { name: "still", share: 2, conditions: still_room() }
+  lively = Room { name: "lively", share: 0, conditions: lively_room() }
+  rooms: List<Room> = if each(true, false) { [still, lively] } else { [lively, still] }
+  outcome = Survey { base: study_in(still_room(), candidates), rooms }.compare()
+  expect outcome.findings.map(finding => finding.room) == rooms
   expect outcome.findings.map(finding => finding.comparison)
-    == sites.map(site => study_in(site.room, candidates).compare())
+    == rooms.map(room => study_in(room.conditions, candidates).compare())
 }

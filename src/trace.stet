@@ -9,9 +9,9 @@ import ./units { exact_grams, seconds }
 
 // Traces the weighing in each room, under that room's line. A plain run has no such line.
 pub fn trace_text(survey: Survey, number: Int) -> Text {
-  traces = survey.sites.map(site => {
-    readings = readings_text(survey.study_at(site), number)
-    if survey.is_plain { readings } else { "{report.room_line(survey, site)}\n{readings}" }
+  traces = survey.rooms.map(room => {
+    readings = readings_text(survey.study_at(room), number)
+    if survey.is_plain { readings } else { "{report.room_line(survey, room)}\n{readings}" }
   })
 
   traces.join("\n")

@@ -11,7 +11,8 @@ const gust_seconds: F64 = 0.7   // the time constant with which that gust dies a
 
 pub type Vibration = F64 where 0.0 <= it <= 1_000_000.0, "must be from 0 to 1000000"
 
-pub data Room {
+// What a room does to a weighing.
+pub data Conditions {
   vibration: Vibration,  // µm/s², RMS
   draft: Mass,           // RMS
   noise: Mass,           // RMS, in each reading of the coil's current
@@ -19,7 +20,7 @@ pub data Room {
 }
 
 // Everything that decides the weighings. No candidate is part of it.
-pub data Bench { design: Design, room: Room, duration: Span, seed: Int }
+pub data Bench { design: Design, conditions: Conditions, duration: Span, seed: Int }
 
 pub type Kind = solid | evaporating | overload
 
@@ -66,7 +67,7 @@ fn draw_sample(bench: Bench, number: Int, edit rng: Rng) -> Sample {
       Sample {
         kind,
         nanograms,
-        loss_per_second: whole(F64(bench.room.evaporation.nanograms) * volatility),
+        loss_per_second: whole(F64(bench.conditions.evaporation.nanograms) * volatility),
       }
     }
     :overload => Sample { kind, nanograms: capacity + excess_load(capacity, size) }
@@ -85,22 +86,22 @@ type Tone { amplitude: F64, radians_per_second: F64, phase: F64 }
 type Disturbances { placing_seconds: F64, tones: [Tone; 3], gust: F64, breeze: F64 }
 
 // Three tones with an amplitude of √(2/3) each have an RMS of 1.
-fn draw_tone(room: Room, low_hz: F64, high_hz: F64, edit rng: Rng) -> Tone {
+fn draw_tone(conditions: Conditions, low_hz: F64, high_hz: F64, edit rng: Rng) -> Tone {
   Tone {
-    amplitude: room.vibration * 1.0e-6 * (2.0 / 3.0).sqrt(),
+    amplitude: conditions.vibration * 1.0e-6 * (2.0 / 3.0).sqrt(),
     radians_per_second: tau * (low_hz + (high_hz - low_hz) * rng.float()),
     phase: tau * rng.float(),
   }
 }
 
-fn draw_disturbances(room: Room, edit rng: Rng) -> Disturbances {
-  draft = F64(room.draft.nanograms)
+fn draw_disturbances(conditions: Conditions, edit rng: Rng) -> Disturbances {
+  draft = F64(conditions.draft.nanograms)
   Disturbances {
     placing_seconds: 0.1 + 0.3 * rng.float(),
     tones: [
-      draw_tone(room, 2.0, 5.0, edit rng),
-      draw_tone(room, 5.0, 12.0, edit rng),
-      draw_tone(room, 12.0, 30.0, edit rng),
+      draw_tone(conditions, 2.0, 5.0, edit rng),
+      draw_tone(conditions, 5.0, 12.0, edit rng),
+      draw_tone(conditions, 12.0, 30.0, edit rng),
     ],
     gust: gust_ratio * draft * rng.normal(),
     breeze: draft * rng.normal(),
@@ -108,9 +109,10 @@ fn draw_disturbances(room: Room, edit rng: Rng) -> Disturbances {
 }
 
 // The gust dies away, and the breeze wanders with a steady RMS (an Ornstein-Uhlenbeck process).
-fn Disturbances.stir_air(edit self, room: Room, edit rng: Rng) {
+fn Disturbances.stir_air(edit self, conditions: Conditions, edit rng: Rng) {
   kept = (-tick_seconds / draft_seconds).exp()
-  @breeze = kept * @breeze + (1.0 - kept * kept).sqrt() * F64(room.draft.nanograms) * rng.normal()
+  @breeze =
+    kept * @breeze + (1.0 - kept * kept).sqrt() * F64(conditions.draft.nanograms) * rng.normal()
   @gust *= (-tick_seconds / gust_seconds).exp()
 }
 
@@ -130,7 +132,7 @@ fn measure(bench: Bench, true_loads: [Int], edit rng: Rng) -> List<F64> {
   claim result.size == true_loads.size
 
   var mechanism = Pan(bench.design), signal = List<F64>()
-  var disturbances = draw_disturbances(bench.room, edit rng)
+  var disturbances = draw_disturbances(bench.conditions, edit rng)
   for tick, load in true_loads {
     var total = 0.0
     for step in 0..pan.steps_per_tick {
@@ -138,8 +140,10 @@ fn measure(bench: Bench, true_loads: [Int], edit rng: Rng) -> List<F64> {
       total += mechanism.step(disturbances.forces(F64(load), seconds))
     }
 
-    signal.push(total / F64(pan.steps_per_tick) + F64(bench.room.noise.nanograms) * rng.normal())
-    disturbances.stir_air(bench.room, edit rng)
+    signal.push(
+      total / F64(pan.steps_per_tick) + F64(bench.conditions.noise.nanograms) * rng.normal()
+    )
+    disturbances.stir_air(bench.conditions, edit rng)
   }
 
   signal

@@ -11,8 +11,8 @@ fn late_error(weighing: Weighing) -> F64 {
   (total / F64(ticks - 100)).sqrt()
 }
 
-fn long_weighing(room: Room) -> Weighing {
-  simulate(Bench { ..bench_in(room), duration: Span { ticks: 12_000 } }, 1)
+fn long_weighing(conditions: Conditions) -> Weighing {
+  simulate(Bench { ..bench_in(conditions), duration: Span { ticks: 12_000 } }, 1)
 }
 
 test "in a still room the signal settles on the load" {
@@ -20,15 +20,15 @@ test "in a still room the signal settles on the load" {
 }
 
 test "the noise and the draft have the strengths that were asked for" {
-  expect late_error(long_weighing(Room { ..still_room(), noise: mass("1mg") }))
+  expect late_error(long_weighing(Conditions { ..still_room(), noise: mass("1mg") }))
     .is_near(1.0e6, 0.03e6)
-  expect late_error(long_weighing(Room { ..still_room(), draft: mass("1mg") }))
+  expect late_error(long_weighing(Conditions { ..still_room(), draft: mass("1mg") }))
     .is_near(1.0e6, 0.15e6)
 }
 
 test "the bench shakes with the strength that was asked for" {
   var rng = random.new(each(1..4)), total = 0.0
-  disturbances = draw_disturbances(Room { ..still_room(), vibration: 100.0 }, edit rng)
+  disturbances = draw_disturbances(Conditions { ..still_room(), vibration: 100.0 }, edit rng)
   for step in 0..20_000 {
     total += disturbances.forces(0.0, F64(step) * 0.005).bench_acceleration.powi(2)
   }
@@ -36,9 +36,9 @@ test "the bench shakes with the strength that was asked for" {
   expect (total / 20_000.0).sqrt().is_near(100.0e-6, 2.0e-6)
 }
 
-fn many_disturbances(room: Room) -> List<Disturbances> {
+fn many_disturbances(conditions: Conditions) -> List<Disturbances> {
   var rng = random.new(1)
-  List.filled_by(2000, _ => draw_disturbances(room, edit rng))
+  List.filled_by(2000, _ => draw_disturbances(conditions, edit rng))
 }
 
 test "the bench's three tones cover 2 to 30 Hz" {
@@ -59,12 +59,12 @@ test "a sample is let go over 0.1 to 0.4 s" {
 }
 
 test "the door's gust dies away, and leaves the usual draft" {
-  room = Room { ..still_room(), draft: mass("1mg") }
+  conditions = Conditions { ..still_room(), draft: mass("1mg") }
   ticks = each(0, 14, 28, 200)
   var rng = random.new(2), power = 0.0
-  for first in many_disturbances(room) {
+  for first in many_disturbances(conditions) {
     var air = copy first
-    for _ in 0..ticks { air.stir_air(room, edit rng) }
+    for _ in 0..ticks { air.stir_air(conditions, edit rng) }
     power += (air.forces(0.0, 1.0).draft / 1.0e6).powi(2)
   }
 
@@ -80,8 +80,8 @@ test "a current of air lasts about 2 s" {
 }
 
 test "vibration reaches the signal in proportion" {
-  gentle = late_error(simulate(bench_in(Room { ..still_room(), vibration: 10.0 }), 1))
-  rough = late_error(simulate(bench_in(Room { ..still_room(), vibration: 100.0 }), 1))
+  gentle = late_error(simulate(bench_in(Conditions { ..still_room(), vibration: 10.0 }), 1))
+  rough = late_error(simulate(bench_in(Conditions { ..still_room(), vibration: 100.0 }), 1))
   expect gentle > 10_000.0
   expect (rough / gentle).is_near(10.0, 0.01)
 }
@@ -108,9 +108,9 @@ test "weighings that end in 3, 6 or 9 evaporate" {
 
 test "a balance of any size weighs its loads, and feels vibration in proportion" {
   capacity = each("2g", "3kg", "1000kg")
-  room = Room { ..still_room(), vibration: 100.0 }
-  scaled = simulate(Bench { ..bench_with_capacity(capacity), room }, 2)
-  usual = simulate(bench_in(room), 2)
+  conditions = Conditions { ..still_room(), vibration: 100.0 }
+  scaled = simulate(Bench { ..bench_with_capacity(capacity), conditions }, 2)
+  usual = simulate(bench_in(conditions), 2)
   scale = F64(mass(capacity).nanograms) / 200.0e9
   expect (late_error(scaled) / late_error(usual) / scale).is_near(1.0, 0.001)
 }
@@ -166,7 +166,10 @@ test "other loads range up to the capacity, and half are under a quarter of it" 
 }
 
 test "rates of evaporation are spread evenly, up to the one that was asked for" {
-  rates = samples_of(:evaporating, bench_in(Room { ..still_room(), evaporation: mass("1mg") }))
+  rates = samples_of(:evaporating, bench_in(Conditions {
+    ..still_room(),
+    evaporation: mass("1mg"),
+  }))
     .map(sample => sample.loss_per_second)
     .sorted()
   expect 0 <= rates[0] < 10_000
@@ -180,7 +183,8 @@ test "a sample evaporates until nothing is left" {
 }
 
 test "an evaporating sample gets lighter all through its weighing, and the signal follows it" {
-  weighing = simulate(bench_in(Room { ..still_room(), evaporation: mass("1mg") }), each(3, 6, 9))
+  weighing =
+    simulate(bench_in(Conditions { ..still_room(), evaporation: mass("1mg") }), each(3, 6, 9))
   Sample { nanograms, loss_per_second, .. } = weighing.sample
   expect loss_per_second > 0
   for second in 1..=6 {
@@ -190,7 +194,12 @@ test "an evaporating sample gets lighter all through its weighing, and the signa
   expect late_error(weighing) < 0.01 * F64(loss_per_second)
 }
 
-test "the signal stays finite on any bench" (design: Design, room: Room, seed: Int, number: u8) {
-  weighing = simulate(Bench { design, room, duration: Span { ticks: 10 }, seed }, number)
+test "the signal stays finite on any bench" (
+  design: Design,
+  conditions: Conditions,
+  seed: Int,
+  number: u8,
+) {
+  weighing = simulate(Bench { design, conditions, duration: Span { ticks: 10 }, seed }, number)
   expect weighing.signal.all(reading => reading.abs() < 1.0e17)
 }
