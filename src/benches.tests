@@ -23,9 +23,9 @@ pub fn lively_room() -> Conditions {
 }
 
 // A 200 g balance, with weighings that last 6 s.
-pub fn bench_in(conditions: Conditions, seed: Int = 1) -> Bench {
+pub fn usual_bench(seed: Int = 1) -> Bench {
   design = Design { capacity: mass("200g"), servo_hz: 6.0, servo_damping: 0.8 }
-  Bench { design, conditions, duration: Span { ticks: 120 }, seed }
+  Bench { design, duration: Span { ticks: 120 }, seed }
 }
 
 pub fn candidate(filter_text: Str, test_text: Str) -> Candidate {
@@ -35,9 +35,9 @@ pub fn candidate(filter_text: Str, test_text: Str) -> Candidate {
   }
 }
 
-pub fn study_in(conditions: Conditions, candidates: [Candidate], seed: Int = 1) -> Study {
+pub fn study_of(candidates: [Candidate], seed: Int = 1) -> Study {
   Study {
-    bench: bench_in(conditions, seed),
+    bench: usual_bench(seed),
     weighings: 10,
     step: mass("0.1mg"),
     tolerance: mass("0.2mg"),

@@ -131,15 +131,8 @@ pub fn Options.study(self) -> Study {
   claim result.bench.duration == @duration
 
   design = Design { capacity: @capacity, servo_hz: @servo, servo_damping: @damping }
-  conditions = Conditions {
-    vibration: @vibration,
-    draft: @draft,
-    noise: @noise,
-    evaporation: @evaporation,
-  }
-
   Study {
-    bench: Bench { design, conditions, duration: @duration, seed: @seed },
+    bench: Bench { design, duration: @duration, seed: @seed },
     weighings: @weighings,
     step: @step,
     tolerance: @tolerance else Mass { nanograms: 2 * @step.nanograms },
@@ -147,17 +140,21 @@ pub fn Options.study(self) -> Study {
   }
 }
 
+fn Options.conditions(self) -> Conditions {
+  Conditions { vibration: @vibration, draft: @draft, noise: @noise, evaporation: @evaporation }
+}
+
 pub fn Options.survey(self) -> Survey {
-  claim identical(result.base, @study()) and result.is_plain == @rooms.is_empty()
+  claim identical(result.study, @study()) and result.is_plain == @rooms.is_empty()
 
   // Without --room, all of the work is done in the room that the other options describe.
   claim if @rooms.is_empty() {
     result.rooms.size == 1
       and result.rooms[0].share == 1
-      and identical(result.study_at(result.rooms[0]), @study())
+      and identical(result.rooms[0].conditions, @conditions())
   }
 
-  // Otherwise each room gets the study of a plain run with its values, whatever the others are.
+  // Otherwise each room is studied as in a plain run with its values, whatever the others are.
   claim if not @rooms.is_empty() { result.rooms.size == @rooms.size }
   claim every index, option in @rooms {
     room = result.rooms[index]
@@ -172,11 +169,10 @@ pub fn Options.survey(self) -> Survey {
 
     room.name == option.name
       and room.share == (option.share else 1)
-      and identical(result.study_at(room), plain.study())
+      and identical(result.study, plain.study())
+      and identical(room.conditions, plain.conditions())
   }
 
-  base = @study()
-  if @rooms.is_empty() { return Survey.plain(base) }
-  rooms = @rooms.map(option => option.room(base.bench.conditions))
-  Survey { base, rooms }
+  if @rooms.is_empty() { return Survey.plain(@study(), @conditions()) }
+  Survey { study: @study(), rooms: @rooms.map(option => option.room(@conditions())) }
 }

@@ -30,7 +30,7 @@ fn lay_out(heading: Str, approvals: Str, waits: Str, advice: Str) -> Text {
 }
 
 fn settings(survey: Survey) -> Text {
-  study = survey.base
+  study = survey.study
   Bench { design, duration, seed, .. } = study.bench
   """
     Balance: {design.capacity} in steps of {study.step}, servo {design.servo_hz} Hz, damping {design.servo_damping}
@@ -109,19 +109,19 @@ fn approval_row(study: Study, trials: [Trial], occasion: Occasion) -> List<Text>
 // Returns one room's rows of the table of false approvals.
 fn approval_rows(survey: Survey, finding: Finding) -> List<List<Text>> {
   // There's a row for each occasion, and no other.
-  spec listed = occasions(survey.base, finding.comparison.trials)
+  spec listed = occasions(survey.study, finding.comparison.trials)
   claim result.size == listed.size
   claim every row, occasion in listed {
     result[row] == room_first(
       survey,
       finding.room.name,
-      approval_row(survey.base, finding.comparison.trials, occasion),
+      approval_row(survey.study, finding.comparison.trials, occasion),
     )
   }
 
   trials = finding.comparison.trials
-  occasions(survey.base, trials).map(
-    occasion => room_first(survey, finding.room.name, approval_row(survey.base, trials, occasion))
+  occasions(survey.study, trials).map(
+    occasion => room_first(survey, finding.room.name, approval_row(survey.study, trials, occasion))
   )
 }
 
@@ -157,11 +157,11 @@ fn error_milligrams(nanograms: Int) -> Text {
 // Gives each room's waits and then, except in a plain run, the means over all of the rooms.
 fn summary(survey: Survey, outcome: Outcome) -> Text {
   waits = waiting_times(survey, outcome.findings)
-  if survey.is_plain { waits } else { "{waits}\n{overall(survey.base, outcome.standings)}" }
+  if survey.is_plain { waits } else { "{waits}\n{overall(survey.study, outcome.standings)}" }
 }
 
 fn waiting_times(survey: Survey, findings: [Finding]) -> Text {
-  study = survey.base
+  study = survey.study
   heading: List<Text> = [
     "filter", "test", "mean", "median", "95%", "longest", "no mark", "false", "held",
   ]
@@ -207,7 +207,7 @@ fn overall(study: Study, standings: [Standing]) -> Text {
 
 fn recommendation(survey: Survey, outcome: Outcome) -> Text {
   claim if outcome.recommended is some(at) {
-    chosen = survey.base.candidates[at]
+    chosen = survey.study.candidates[at]
     result.starts_with("Recommended: --filter {chosen.filter} --test {chosen.stability}\n")
   } else {
     result.starts_with("Recommended: none.")
@@ -216,7 +216,7 @@ fn recommendation(survey: Survey, outcome: Outcome) -> Text {
   best = outcome.recommended
     else return "Recommended: none. Every candidate approved a wrong reading or left a weighing without the mark.\n"
 
-  study = survey.base
+  study = survey.study
   candidate = study.candidates[best]
   standing = outcome.standings[best]
   (marked_in, right_in) = if survey.is_plain {

@@ -1,11 +1,11 @@
-import ./benches { bench_in, careful, still_room, study_in }
+import ./benches { careful, still_room, study_of, usual_bench }
 import ./study { Hold }
 import ./units { Span }
 
 test "the table of waits gives the median, the 95th percentile and the longest wait" {
   // Of 222 weighings, 200 aren't overloads. Each of those waits a tick longer than the last.
-  bench = Bench { ..bench_in(still_room()), duration: Span { ticks: 240 } }
-  study = Study { ..study_in(still_room(), [careful()]), bench, weighings: 222 }
+  bench = Bench { ..usual_bench(), duration: Span { ticks: 240 } }
+  study = Study { ..study_of([careful()]), bench, weighings: 222 }
   ticks = List.filled_by(200, index => index + 1)
   score = Score {
     waits: ticks,
@@ -15,12 +15,12 @@ test "the table of waits gives the median, the 95th percentile and the longest w
     hold: Hold { readings: ticks.sum(wait => 241 - wait), lapses: 1 },
   }
 
-  text = waiting_times(Survey.plain(study), [survey.found("", 1, [score])])
+  text = waiting_times(Survey.plain(study, still_room()), [survey.found("", 1, [score])])
   expect text.lines()[2].words().list()[3..] == ["5.00", "9.50", "10.00", "0", "1234", "99%"]
 }
 
 test "the recommendation gives the number of weighings, the mean wait and the risk" {
-  plain = Survey.plain(Study { ..study_in(still_room(), [careful()]), weighings: 4 })
+  plain = Survey.plain(Study { ..study_of([careful()]), weighings: 4 }, still_room())
   outcome = plain.compare()
   expect outcome.findings[0].comparison.scores[0].waits == [67, 68, 68, 69]
   expect recommendation(plain, outcome).lines()[1..] == [

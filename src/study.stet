@@ -4,10 +4,11 @@ import ./display { Candidate, Display, Step }
 import ./judge { Verdict, approves_wrongly, stays_on }
 import ./stability
 import ./units { Mass }
-import ./weighing { Bench, Kind, Sample, Weighing }
+import ./weighing { Bench, Conditions, Kind, Sample, Weighing }
 
 pub type Count = Int where 1 <= it, "must be at least 1"
 
+// What's tried, and how it's judged. It's the same in every room.
 pub data Study {
   bench: Bench,
   weighings: Count,
@@ -46,7 +47,9 @@ pub data Score {
 // The trials are in order from weighing 1. The scores are in the order of the candidates.
 pub data Comparison { trials: List<Trial>, scores: List<Score> }
 
-pub fn Study.record(self, number: Int) -> Weighing { weighing.simulate(@bench, number) }
+pub fn Study.record(self, conditions: Conditions, number: Int) -> Weighing {
+  weighing.simulate(@bench, conditions, number)
+}
 
 // This is where a weighing reaches a candidate, and only its sensors are passed on.
 pub fn Study.displays(self, candidate: Candidate, recorded: Weighing) -> List<Display> {
@@ -97,8 +100,13 @@ pub proof fn mass_loses_no_mark(study: Study, candidate: Candidate, recorded: We
   }
 }
 
-pub proof fn overload_is_never_stable(study: Study, candidate: Candidate, number: Int) {
-  claim if weighing.simulate(study.bench, number) returns recorded {
+pub proof fn overload_is_never_stable(
+  study: Study,
+  conditions: Conditions,
+  candidate: Candidate,
+  number: Int,
+) {
+  claim if weighing.simulate(study.bench, conditions, number) returns recorded {
     if study.displays(candidate, recorded) returns displays {
       every tick, shown in displays {
         if recorded.true_loads[tick] > study.bench.design.capacity.nanograms {
@@ -134,8 +142,8 @@ fn Study.verdict(self, candidate: Candidate, recorded: Weighing) -> Verdict {
 }
 
 // Says whether the trial has all that the score needs to know of this candidate in this weighing.
-spec fn sums_up(trial: Trial, study: Study, at: Int, number: Int) -> Bool {
-  recorded = weighing.simulate(study.bench, number)
+spec fn sums_up(trial: Trial, study: Study, conditions: Conditions, at: Int, number: Int) -> Bool {
+  recorded = weighing.simulate(study.bench, conditions, number)
   0 <= at < study.candidates.size
     and trial.verdicts.size == study.candidates.size
     and trial.sample == recorded.sample
@@ -145,19 +153,19 @@ spec fn sums_up(trial: Trial, study: Study, at: Int, number: Int) -> Bool {
     and (trial.verdicts[at].lapses == 0) == keeps_its_mark(study, study.candidates[at], recorded)
 }
 
-fn Study.run_trial(self, number: Int) -> Trial {
+fn Study.run_trial(self, conditions: Conditions, number: Int) -> Trial {
   claim result.verdicts.size == @candidates.size
   claim every at, candidate in @candidates {
-    result.verdicts[at] == @verdict(candidate, weighing.simulate(@bench, number))
+    result.verdicts[at] == @verdict(candidate, weighing.simulate(@bench, conditions, number))
   }
 
-  claim result.sample == weighing.simulate(@bench, number).sample
-  claim every at in 0..@candidates.size { sums_up(result, self, at, number) }
+  claim result.sample == weighing.simulate(@bench, conditions, number).sample
+  claim every at in 0..@candidates.size { sums_up(result, self, conditions, at, number) }
   claim if result.sample.kind is :overload {
     every verdict in result.verdicts { verdict.first_stable_tick is none }
   }
 
-  recorded = @record(number)
+  recorded = @record(conditions, number)
   Trial {
     sample: recorded.sample,
     verdicts: @candidates.map(candidate => @verdict(candidate, recorded)),
@@ -225,34 +233,42 @@ fn score(trials: [Trial], at: Int, duration_ticks: Int) -> Score {
 }
 
 // The candidate didn't mark a wrong weight at any moment of any weighing.
-pub spec fn is_always_right(study: Study, candidate: Candidate) -> Bool {
+pub spec fn is_always_right(study: Study, conditions: Conditions, candidate: Candidate) -> Bool {
   every index in 0..study.weighings {
-    is_never_wrong(study, candidate, weighing.simulate(study.bench, index + 1))
+    is_never_wrong(study, candidate, weighing.simulate(study.bench, conditions, index + 1))
   }
 }
 
 // The candidate showed the mark in every weighing that isn't an overload.
-pub spec fn marks_every_weighing(study: Study, candidate: Candidate) -> Bool {
+pub spec fn marks_every_weighing(
+  study: Study,
+  conditions: Conditions,
+  candidate: Candidate,
+) -> Bool {
   every index in 0..study.weighings {
-    recorded = weighing.simulate(study.bench, index + 1)
+    recorded = weighing.simulate(study.bench, conditions, index + 1)
     recorded.sample.kind is :overload or first_mark(study, candidate, recorded) is not none
   }
 }
 
 // Nobody was left waiting for the candidate: it showed the mark unless the pan was really
 // overloaded.
-pub spec fn leaves_nobody_waiting(study: Study, candidate: Candidate) -> Bool {
+pub spec fn leaves_nobody_waiting(
+  study: Study,
+  conditions: Conditions,
+  candidate: Candidate,
+) -> Bool {
   every index in 0..study.weighings {
-    recorded = weighing.simulate(study.bench, index + 1)
+    recorded = weighing.simulate(study.bench, conditions, index + 1)
     first_mark(study, candidate, recorded) is not none
       or every load in recorded.true_loads { load > study.bench.design.capacity.nanograms }
   }
 }
 
 // In no weighing did the candidate's mark go off again once it had come.
-spec fn never_flickers(study: Study, candidate: Candidate) -> Bool {
+spec fn never_flickers(study: Study, conditions: Conditions, candidate: Candidate) -> Bool {
   every index in 0..study.weighings {
-    keeps_its_mark(study, candidate, weighing.simulate(study.bench, index + 1))
+    keeps_its_mark(study, candidate, weighing.simulate(study.bench, conditions, index + 1))
   }
 }
 
@@ -270,30 +286,30 @@ proof fn count_timed(trials: [Trial]) {
 }
 
 // Scores the candidate at this position, from a trial for each of the study's weighings.
-fn Study.score_candidate(self, trials: [Trial], at: Int) -> Score {
+fn Study.score_candidate(self, conditions: Conditions, trials: [Trial], at: Int) -> Score {
   proved require 0 <= at < @candidates.size, trials.size == @weighings
-  proved require every index, trial in trials { sums_up(trial, self, at, index + 1) }
+  proved require every index, trial in trials { sums_up(trial, self, conditions, at, index + 1) }
   claim result == score(trials, at, @bench.duration.ticks)
   claim result.total_wait == total_wait(trials, at, @bench.duration.ticks)
-  claim (result.false_approvals == 0) == is_always_right(self, @candidates[at])
-  claim (result.unsettled == 0) == marks_every_weighing(self, @candidates[at])
-  claim (result.hold.lapses == 0) == never_flickers(self, @candidates[at])
+  claim (result.false_approvals == 0) == is_always_right(self, conditions, @candidates[at])
+  claim (result.unsettled == 0) == marks_every_weighing(self, conditions, @candidates[at])
+  claim (result.hold.lapses == 0) == never_flickers(self, conditions, @candidates[at])
 
   score(trials, at, @bench.duration.ticks)
 }
 
-pub fn Study.compare(self) -> Comparison uses nothing {
+pub fn Study.compare(self, conditions: Conditions) -> Comparison uses nothing {
   // Every candidate is judged on every weighing, and no candidate has a say in the weighings.
   claim result.trials.size == @weighings
   claim every index, trial in result.trials {
     every at, candidate in @candidates {
-      trial.verdicts[at] == @verdict(candidate, weighing.simulate(@bench, index + 1))
+      trial.verdicts[at] == @verdict(candidate, weighing.simulate(@bench, conditions, index + 1))
     }
   }
 
   // A candidate's score adds up its waits, each of which ends at the first mark on its display.
   claim every index, trial in result.trials {
-    every at in 0..@candidates.size { sums_up(trial, self, at, index + 1) }
+    every at in 0..@candidates.size { sums_up(trial, self, conditions, at, index + 1) }
   }
 
   claim result.scores.size == @candidates.size
@@ -318,21 +334,21 @@ pub fn Study.compare(self) -> Comparison uses nothing {
 
   // A score is clean only if the candidate's displays were.
   claim every at, each_score in result.scores {
-    (each_score.false_approvals == 0) == is_always_right(self, @candidates[at])
-      and (each_score.unsettled == 0) == marks_every_weighing(self, @candidates[at])
+    (each_score.false_approvals == 0) == is_always_right(self, conditions, @candidates[at])
+      and (each_score.unsettled == 0) == marks_every_weighing(self, conditions, @candidates[at])
   }
 
   claim every at, each_score in result.scores {
-    if each_score.unsettled == 0 { leaves_nobody_waiting(self, @candidates[at]) }
+    if each_score.unsettled == 0 { leaves_nobody_waiting(self, conditions, @candidates[at]) }
   }
 
   // A mark that ever went off again can't pass for one that always held.
   claim every at, each_score in result.scores {
-    if each_score.hold.percent() == 100 { never_flickers(self, @candidates[at]) }
+    if each_score.hold.percent() == 100 { never_flickers(self, conditions, @candidates[at]) }
   }
 
-  trials = parallel.filled_by(@weighings, index => @run_trial(index + 1))
+  trials = parallel.filled_by(@weighings, index => @run_trial(conditions, index + 1))
   proof count_timed(trials)
-  scores = List.filled_by(@candidates.size, at => @score_candidate(trials, at))
+  scores = List.filled_by(@candidates.size, at => @score_candidate(conditions, trials, at))
   Comparison { trials, scores }
 }

@@ -1,7 +1,7 @@
-import ./benches { brisk, candidate, careful, endless, lively_room, reckless, still_room, study_in }
+import ./benches { brisk, candidate, careful, endless, lively_room, reckless, still_room, study_of }
 
 test "a weighing with no mark counts as its whole duration, and an overload doesn't count" {
-  expect study_in(still_room(), [endless(), reckless()]).compare().scores[0]
+  expect study_of([endless(), reckless()]).compare(still_room()).scores[0]
     == Score { waits: [], unsettled: 9, total_wait: 9 * 120, false_approvals: 0 }
 }
 
@@ -36,18 +36,15 @@ fn settled(first_stable_tick: Int?) -> Verdict {
 
 test "a candidate's score doesn't depend on its rivals" {
   seed = each(1, 2)
-  alone = study_in(lively_room(), [brisk()], seed).compare()
-  crowded = study_in(lively_room(), [reckless(), careful(), brisk()], seed).compare()
+  alone = study_of([brisk()], seed).compare(lively_room())
+  crowded = study_of([reckless(), careful(), brisk()], seed).compare(lively_room())
   expect alone.scores[0] == crowded.scores[2]
 }
 
 test "even a test that passes anything never marks an overload" {
-  study = Study {
-    ..study_in(lively_room(), [candidate("mean:50ms:1", "band:50ms:99999999")]),
-    weighings: 50,
-  }
+  study = Study { ..study_of([candidate("mean:50ms:1", "band:50ms:99999999")]), weighings: 50 }
 
-  for trial in study.compare().trials {
+  for trial in study.compare(lively_room()).trials {
     expect (trial.verdicts[0].first_stable_tick is none) == (trial.sample.kind is :overload)
   }
 }

@@ -3,7 +3,7 @@ import ./display { Candidate }
 import ./study {
   Comparison, Score, Study, is_always_right, leaves_nobody_waiting, marks_every_weighing,
 }
-import ./weighing { Bench, Conditions }
+import ./weighing { Conditions }
 
 // How much of the work is done in a room.
 pub type Share = Int where 0 <= it <= 1000
@@ -11,9 +11,8 @@ pub type Share = Int where 0 <= it <= 1000
 // A room that the balance may stand in.
 pub data Room { name: Text, share: Share, conditions: Conditions }
 
-// Each room gets the base study, with its own conditions in place of that study's. A plain
-// run is one without --room, and its report names no room.
-pub data Survey { base: Study, rooms: List<Room>, is_plain: Bool = false }
+// A plain run is one without --room, and its report names no room.
+pub data Survey { study: Study, rooms: List<Room>, is_plain: Bool = false }
 
 pub data Finding { room: Room, comparison: Comparison }
 
@@ -30,14 +29,9 @@ pub data Standing {
 // `recommended` is a position in that order.
 pub data Outcome { findings: List<Finding>, standings: List<Standing>, recommended: Int? }
 
-// A plain run has just the study's own room, where all of the work is done.
-pub fn Survey.plain(take base: Study) -> Survey {
-  rooms: List<Room> = [Room { name: "", share: 1, conditions: base.bench.conditions }]
-  Survey { base, rooms, is_plain: true }
-}
-
-pub fn Survey.study_at(self, room: Room) -> Study {
-  Study { ..@base, bench: Bench { ..@base.bench, conditions: room.conditions } }
+// A plain run has just one room, where all of the work is done.
+pub fn Survey.plain(take study: Study, conditions: Conditions) -> Survey {
+  Survey { study, rooms: [Room { name: "", share: 1, conditions }], is_plain: true }
 }
 
 fn Room.is_working(self) -> Bool { @share > 0 }
@@ -117,8 +111,8 @@ pub fn recommend(standings: [Standing]) -> Int? {
 // room that wasn't an overload.
 spec fn qualifies(survey: Survey, candidate: Candidate) -> Bool {
   every room in survey.rooms {
-    is_always_right(survey.study_at(room), candidate)
-      and (room.share == 0 or marks_every_weighing(survey.study_at(room), candidate))
+    is_always_right(survey.study, room.conditions, candidate)
+      and (room.share == 0 or marks_every_weighing(survey.study, room.conditions, candidate))
   }
 }
 
@@ -127,45 +121,47 @@ pub fn Survey.compare(self) -> Outcome uses nothing {
   claim result.findings.size == @rooms.size
   claim every index, room in @rooms {
     identical(result.findings[index].room, room)
-      and result.findings[index].comparison == @study_at(room).compare()
+      and result.findings[index].comparison == @study.compare(room.conditions)
   }
 
   // Every mean has the same divisor, so the least weighted wait is the least overall mean.
   claim every finding in result.findings {
     every score in finding.comparison.scores {
-      score.waits.size + score.unsettled == study.timed_count(@base.weighings)
+      score.waits.size + score.unsettled == study.timed_count(@study.weighings)
     }
   }
 
-  claim result.standings.size == @base.candidates.size
+  claim result.standings.size == @study.candidates.size
   claim every at, each_standing in result.standings {
     each_standing.weighted_wait == weighted_wait(result.findings, at)
   }
 
   // The recommended candidate was never wrong anywhere, and left nobody waiting where work is done.
   claim if result.recommended is some(best) {
-    every room in @rooms { is_always_right(@study_at(room), @base.candidates[best]) }
+    every room in @rooms {
+      is_always_right(@study, room.conditions, @study.candidates[best])
+    }
   }
 
   claim if result.recommended is some(best) {
     every room in @rooms {
       if room.share > 0 {
-        leaves_nobody_waiting(@study_at(room), @base.candidates[best])
+        leaves_nobody_waiting(@study, room.conditions, @study.candidates[best])
       }
     }
   }
 
   // If any candidate qualifies, the quickest of them is recommended, and the first in a tie.
-  claim if result.recommended is some(best) { qualifies(self, @base.candidates[best]) }
-  claim every at, rival in @base.candidates {
+  claim if result.recommended is some(best) { qualifies(self, @study.candidates[best]) }
+  claim every at, rival in @study.candidates {
     if qualifies(self, rival) {
       result.recommended is some(best)
         and (result.standings[best].weighted_wait, best) <= (result.standings[at].weighted_wait, at)
     }
   }
 
-  findings = @rooms.map(room => Finding { room, comparison: @study_at(room).compare() })
-  standings = List.filled_by(@base.candidates.size, at => standing(findings, at))
+  findings = @rooms.map(room => Finding { room, comparison: @study.compare(room.conditions) })
+  standings = List.filled_by(@study.candidates.size, at => standing(findings, at))
   recommended = recommend(standings)
   Outcome { findings, standings, recommended }
 }

@@ -1,5 +1,6 @@
-import ./benches { brisk, careful, endless, lively_room, reckless, still_room, study_in }
+import ./benches { brisk, careful, endless, lively_room, reckless, still_room, study_of }
 import ./units { Span }
+import ./weighing { Bench }
 
 // A score with two weighings.
 fn waited(ticks: Int, unsettled: Int = 0, false_approvals: Int = 0) -> Score {
@@ -23,29 +24,31 @@ fn winner_of_two(findings: [Finding]) -> Int? {
   recommend([0, 1].map(at => standing(findings, at)))
 }
 
-fn recommended(study: Study) -> Int? { Survey.plain(study).compare().recommended }
+fn winner_in_still_room(candidates: [Candidate]) -> Int? {
+  Survey.plain(study_of(candidates), still_room()).compare().recommended
+}
 
 test "the quickest candidate loses if it's ever wrong" {
-  study = study_in(still_room(), [reckless(), careful(), brisk()])
-  comparison = study.compare()
+  candidates = [reckless(), careful(), brisk()]
+  comparison = study_of(candidates).compare(still_room())
   expect comparison.scores[0].total_wait < comparison.scores[1].total_wait
   expect comparison.scores.map(each_score => each_score.false_approvals > 0) == [true, false, false]
-  expect recommended(study) == 2
+  expect winner_in_still_room(candidates) == 2
 }
 
 test "a tie goes to the earlier candidate" {
-  expect recommended(study_in(still_room(), [careful(), brisk(), brisk()])) == 1
+  expect winner_in_still_room([careful(), brisk(), brisk()]) == 1
 }
 
 test "of the candidates that qualify, the quickest wins wherever it's listed" {
   var candidates: List<Candidate> = [careful(), endless(), reckless()]
   at = each(0..=3)
   candidates.insert(at, brisk())
-  expect recommended(study_in(still_room(), candidates)) == at
+  expect winner_in_still_room(candidates) == at
 }
 
 test "a candidate that never shows the mark isn't recommended" {
-  expect recommended(study_in(still_room(), [endless(), reckless()])) is none
+  expect winner_in_still_room([endless(), reckless()]) is none
 }
 
 test "a candidate that gives up on a weighing loses, however quick it is in the others" {
@@ -62,12 +65,12 @@ test "the recommended candidate's waits are the ones that a longer watch finds" 
   ticks: ShortWatch,
 ) {
   conditions = each(still_room(), lively_room())
-  long = study_in(conditions, [brisk(), careful()], seed)
+  long = study_of([brisk(), careful()], seed)
   short = Study { ..long, bench: Bench { ..long.bench, duration: Span { ticks } } }
-  outcome = Survey.plain(short).compare()
+  outcome = Survey.plain(short, conditions).compare()
   best = outcome.recommended else return
   comparison = outcome.findings[0].comparison
-  longer = long.compare().scores[best]
+  longer = long.compare(conditions).scores[best]
   expect comparison.scores[best].waits == longer.waits
   expect comparison.scores[best].total_wait == longer.total_wait
 }
@@ -113,8 +116,8 @@ test "each room is compared as it would be alone, in whatever order" {
   still = Room { name: "still", share: 2, conditions: still_room() }
   lively = Room { name: "lively", share: 0, conditions: lively_room() }
   rooms: List<Room> = if each(true, false) { [still, lively] } else { [lively, still] }
-  outcome = Survey { base: study_in(still_room(), candidates), rooms }.compare()
+  outcome = Survey { study: study_of(candidates), rooms }.compare()
   expect outcome.findings.map(finding => finding.room) == rooms
   expect outcome.findings.map(finding => finding.comparison)
-    == rooms.map(room => study_in(room.conditions, candidates).compare())
+    == rooms.map(room => study_of(candidates).compare(room.conditions))
 }

@@ -6,11 +6,12 @@ import ./report
 import ./study { Study }
 import ./survey { Survey }
 import ./units { exact_grams, seconds }
+import ./weighing { Conditions }
 
 // Traces the weighing in each room, under that room's line. A plain run has no such line.
 pub fn trace_text(survey: Survey, number: Int) -> Text {
   traces = survey.rooms.map(room => {
-    readings = readings_text(survey.study_at(room), number)
+    readings = readings_text(survey.study, room.conditions, number)
     if survey.is_plain { readings } else { "{report.room_line(survey, room)}\n{readings}" }
   })
 
@@ -18,8 +19,8 @@ pub fn trace_text(survey: Survey, number: Int) -> Text {
 }
 
 // Has a row for each reading, and a column for each candidate.
-fn readings_text(study: Study, number: Int) -> Text {
-  recorded = study.record(number)
+fn readings_text(study: Study, conditions: Conditions, number: Int) -> Text {
+  recorded = study.record(conditions, number)
   var rows: List<List<Text>> = [["", "", ""], ["s", "true g", "coil g"]]
   for tick, load in recorded.true_loads {
     rows.push([seconds(tick + 1), exact_grams(load), (recorded.signal[tick] / 1.0e9).to_fixed(9)])

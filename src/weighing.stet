@@ -19,8 +19,8 @@ pub data Conditions {
   evaporation: Mass,     // the most that a sample loses in a second
 }
 
-// Everything that decides the weighings. No candidate is part of it.
-pub data Bench { design: Design, conditions: Conditions, duration: Span, seed: Int }
+// All that decides the weighings, apart from the room's conditions. No candidate is part of it.
+pub data Bench { design: Design, duration: Span, seed: Int }
 
 pub type Kind = solid | evaporating | overload
 
@@ -55,7 +55,7 @@ fn excess_load(capacity: Int, size: F64) -> Int {
 }
 
 // Light loads are the commoner ones.
-fn draw_sample(bench: Bench, number: Int, edit rng: Rng) -> Sample {
+fn draw_sample(bench: Bench, conditions: Conditions, number: Int, edit rng: Rng) -> Sample {
   capacity = bench.design.capacity.nanograms
   size = rng.float()
   volatility = rng.float()
@@ -67,7 +67,7 @@ fn draw_sample(bench: Bench, number: Int, edit rng: Rng) -> Sample {
       Sample {
         kind,
         nanograms,
-        loss_per_second: whole(F64(bench.conditions.evaporation.nanograms) * volatility),
+        loss_per_second: whole(F64(conditions.evaporation.nanograms) * volatility),
       }
     }
     :overload => Sample { kind, nanograms: capacity + excess_load(capacity, size) }
@@ -128,11 +128,11 @@ fn Disturbances.forces(self, load: F64, seconds: F64) -> Forces {
 }
 
 // Returns the converter's readings, each of which averages the coil's force over a tick.
-fn measure(bench: Bench, true_loads: [Int], edit rng: Rng) -> List<F64> {
+fn measure(bench: Bench, conditions: Conditions, true_loads: [Int], edit rng: Rng) -> List<F64> {
   claim result.size == true_loads.size
 
   var mechanism = Pan(bench.design), signal = List<F64>()
-  var disturbances = draw_disturbances(bench.conditions, edit rng)
+  var disturbances = draw_disturbances(conditions, edit rng)
   for tick, load in true_loads {
     var total = 0.0
     for step in 0..pan.steps_per_tick {
@@ -140,17 +140,15 @@ fn measure(bench: Bench, true_loads: [Int], edit rng: Rng) -> List<F64> {
       total += mechanism.step(disturbances.forces(F64(load), seconds))
     }
 
-    signal.push(
-      total / F64(pan.steps_per_tick) + F64(bench.conditions.noise.nanograms) * rng.normal()
-    )
-    disturbances.stir_air(bench.conditions, edit rng)
+    signal.push(total / F64(pan.steps_per_tick) + F64(conditions.noise.nanograms) * rng.normal())
+    disturbances.stir_air(conditions, edit rng)
   }
 
   signal
 }
 
 // Each weighing has a random stream of its own, so it can be run again without the others.
-pub fn simulate(bench: Bench, number: Int) -> Weighing uses nothing {
+pub fn simulate(bench: Bench, conditions: Conditions, number: Int) -> Weighing uses nothing {
   claim result.true_loads.size == bench.duration.ticks
   claim result.signal.size == bench.duration.ticks
   claim result.overload_switch.size == bench.duration.ticks
@@ -165,9 +163,9 @@ pub fn simulate(bench: Bench, number: Int) -> Weighing uses nothing {
   }
 
   var rng = random.stream(bench.seed, number)
-  sample = draw_sample(bench, number, edit rng)
+  sample = draw_sample(bench, conditions, number, edit rng)
   true_loads = List.filled_by(bench.duration.ticks, tick => sample.mass_at(tick))
-  signal = measure(bench, true_loads, edit rng)
+  signal = measure(bench, conditions, true_loads, edit rng)
   overload_switch = true_loads.map(load => load > bench.design.capacity.nanograms)
   Weighing { sample, true_loads, signal, overload_switch }
 }

@@ -1,4 +1,4 @@
-import ./benches { bench_in, lively_room, mass, still_room }
+import ./benches { lively_room, mass, still_room, usual_bench }
 
 // The signal's RMS error, in nanograms, once the pan has had 5 s to settle.
 fn late_error(weighing: Weighing) -> F64 {
@@ -12,11 +12,11 @@ fn late_error(weighing: Weighing) -> F64 {
 }
 
 fn long_weighing(conditions: Conditions) -> Weighing {
-  simulate(Bench { ..bench_in(conditions), duration: Span { ticks: 12_000 } }, 1)
+  simulate(Bench { ..usual_bench(), duration: Span { ticks: 12_000 } }, conditions, 1)
 }
 
 test "in a still room the signal settles on the load" {
-  expect late_error(simulate(bench_in(still_room()), each(1..10))) < 1.0
+  expect late_error(simulate(usual_bench(), still_room(), each(1..10))) < 1.0
 }
 
 test "the noise and the draft have the strengths that were asked for" {
@@ -80,23 +80,23 @@ test "a current of air lasts about 2 s" {
 }
 
 test "vibration reaches the signal in proportion" {
-  gentle = late_error(simulate(bench_in(Conditions { ..still_room(), vibration: 10.0 }), 1))
-  rough = late_error(simulate(bench_in(Conditions { ..still_room(), vibration: 100.0 }), 1))
+  gentle = late_error(simulate(usual_bench(), Conditions { ..still_room(), vibration: 10.0 }, 1))
+  rough = late_error(simulate(usual_bench(), Conditions { ..still_room(), vibration: 100.0 }, 1))
   expect gentle > 10_000.0
   expect (rough / gentle).is_near(10.0, 0.01)
 }
 
 test "a seed repeats its weighings, and another seed or number gives another" {
-  first = simulate(bench_in(lively_room(), 7), 3)
-  expect simulate(bench_in(lively_room(), 7), 3) == first
-  expect simulate(bench_in(lively_room(), 8), 3).sample != first.sample
-  expect simulate(bench_in(lively_room(), 7), 13).sample != first.sample
+  first = simulate(usual_bench(7), lively_room(), 3)
+  expect simulate(usual_bench(7), lively_room(), 3) == first
+  expect simulate(usual_bench(8), lively_room(), 3).sample != first.sample
+  expect simulate(usual_bench(7), lively_room(), 13).sample != first.sample
 }
 
 test "no weighing repeats another, as the confidence bound supposes" {
-  bench = Bench { ..bench_in(lively_room()), duration: Span { ticks: 1 } }
+  bench = Bench { ..usual_bench(), duration: Span { ticks: 1 } }
   numbers = List.filled_by(3000, index => index + 1) + [65_537, 1_000_001, (1 << 32) + 1]
-  expect Set.of(numbers.map(number => simulate(bench, number).signal[0].bits())).size
+  expect Set.of(numbers.map(number => simulate(bench, lively_room(), number).signal[0].bits())).size
     == numbers.size
 }
 
@@ -109,31 +109,31 @@ test "weighings that end in 3, 6 or 9 evaporate" {
 test "a balance of any size weighs its loads, and feels vibration in proportion" {
   capacity = each("2g", "3kg", "1000kg")
   conditions = Conditions { ..still_room(), vibration: 100.0 }
-  scaled = simulate(Bench { ..bench_with_capacity(capacity), conditions }, 2)
-  usual = simulate(bench_in(conditions), 2)
+  scaled = simulate(bench_with_capacity(capacity), conditions, 2)
+  usual = simulate(usual_bench(), conditions, 2)
   scale = F64(mass(capacity).nanograms) / 200.0e9
   expect (late_error(scaled) / late_error(usual) / scale).is_near(1.0, 0.001)
 }
 
 test "only overloads close the switch, and only evaporating samples lose mass" {
-  weighing = simulate(bench_in(lively_room()), each(1..=30))
+  weighing = simulate(usual_bench(), lively_room(), each(1..=30))
   expect weighing.overload_switch.all(is_closed => is_closed == (weighing.sample.kind is :overload))
   expect (weighing.true_loads[119] < weighing.true_loads[0])
     == (weighing.sample.kind is :evaporating)
 }
 
 // The samples of one kind among the first 10,000 weighings, which needn't be simulated for this.
-fn samples_of(kind: Kind, bench: Bench) -> List<Sample> {
+fn samples_of(kind: Kind, bench: Bench, conditions: Conditions = lively_room()) -> List<Sample> {
   samples = List.filled_by(10_000, index => {
     var rng = random.stream(bench.seed, index + 1)
-    draw_sample(bench, index + 1, edit rng)
+    draw_sample(bench, conditions, index + 1, edit rng)
   })
 
   samples.filter(sample => sample.kind == kind)
 }
 
 fn bench_with_capacity(capacity: Str) -> Bench {
-  bench = bench_in(lively_room())
+  bench = usual_bench()
   Bench { ..bench, design: Design { ..bench.design, capacity: mass(capacity) } }
 }
 
@@ -166,10 +166,8 @@ test "other loads range up to the capacity, and half are under a quarter of it" 
 }
 
 test "rates of evaporation are spread evenly, up to the one that was asked for" {
-  rates = samples_of(:evaporating, bench_in(Conditions {
-    ..still_room(),
-    evaporation: mass("1mg"),
-  }))
+  conditions = Conditions { ..still_room(), evaporation: mass("1mg") }
+  rates = samples_of(:evaporating, usual_bench(), conditions)
     .map(sample => sample.loss_per_second)
     .sorted()
   expect 0 <= rates[0] < 10_000
@@ -183,8 +181,8 @@ test "a sample evaporates until nothing is left" {
 }
 
 test "an evaporating sample gets lighter all through its weighing, and the signal follows it" {
-  weighing =
-    simulate(bench_in(Conditions { ..still_room(), evaporation: mass("1mg") }), each(3, 6, 9))
+  conditions = Conditions { ..still_room(), evaporation: mass("1mg") }
+  weighing = simulate(usual_bench(), conditions, each(3, 6, 9))
   Sample { nanograms, loss_per_second, .. } = weighing.sample
   expect loss_per_second > 0
   for second in 1..=6 {
@@ -200,6 +198,6 @@ test "the signal stays finite on any bench" (
   seed: Int,
   number: u8,
 ) {
-  weighing = simulate(Bench { design, conditions, duration: Span { ticks: 10 }, seed }, number)
+  weighing = simulate(Bench { design, duration: Span { ticks: 10 }, seed }, conditions, number)
   expect weighing.signal.all(reading => reading.abs() < 1.0e17)
 }
