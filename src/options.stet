@@ -145,7 +145,7 @@ fn Options.conditions(self) -> Conditions {
 }
 
 pub fn Options.survey(self) -> Survey {
-  claim identical(result.study, @study()) and result.is_plain == @rooms.is_empty()
+  claim identical(result.study, @study()) and result.is_plain() == @rooms.is_empty()
 
   // Without --room, all of the work is done in the room that the other options describe.
   claim if @rooms.is_empty() {

@@ -4,8 +4,9 @@ import unicode { Align }
 import ./confidence { Bounds }
 import ./display { Candidate, grams }
 import ./judge { FalseApproval }
+import ./room { Room }
 import ./study { Score, Study, Trial }
-import ./survey { Finding, Outcome, Room, Standing, Survey }
+import ./survey { Finding, Outcome, Standing, Survey }
 import ./units { exact_grams, seconds }
 import ./waits
 import ./weighing { Bench }
@@ -34,21 +35,17 @@ fn settings(survey: Survey) -> Text {
   Bench { design, duration, seed, .. } = study.bench
   """
     Balance: {design.capacity} in steps of {study.step}, servo {design.servo_hz} Hz, damping {design.servo_damping}
-    {survey.rooms.map(room => room_line(survey, room)).join("\n")}
+    {survey.rooms.map(room => room.line()).join("\n")}
     Trials:  {study.weighings.with_noun("weighing", "weighings")} of {duration} from seed {seed}, with a tolerance of {study.tolerance}
 
     """
 }
 
-pub fn room_line(survey: Survey, room: Room) -> Text {
-  Room { name, share, conditions } = room
-  label = if survey.is_plain { "" } else { "{name}, share {share}: " }
-  "Room:    {label}vibration {conditions.vibration} um/s^2, draft {conditions.draft}, noise {conditions.noise}, evaporation up to {conditions.evaporation}/s"
-}
+fn name_of(room: Room) -> Text { room.name else "" }
 
 // Puts the room's column before the others, except in a plain run.
 fn room_first<T>(survey: Survey, take room: T, take others: List<T>) -> List<T> {
-  if not survey.is_plain { others.insert(0, room) }
+  if not survey.is_plain() { others.insert(0, room) }
   others
 }
 
@@ -114,14 +111,18 @@ fn approval_rows(survey: Survey, finding: Finding) -> List<List<Text>> {
   claim every row, occasion in listed {
     result[row] == room_first(
       survey,
-      finding.room.name,
+      name_of(finding.room),
       approval_row(survey.study, finding.comparison.trials, occasion),
     )
   }
 
   trials = finding.comparison.trials
   occasions(survey.study, trials).map(
-    occasion => room_first(survey, finding.room.name, approval_row(survey.study, trials, occasion))
+    occasion => room_first(
+      survey,
+      name_of(finding.room),
+      approval_row(survey.study, trials, occasion),
+    )
   )
 }
 
@@ -157,7 +158,7 @@ fn error_milligrams(nanograms: Int) -> Text {
 // Gives each room's waits and then, except in a plain run, the means over all of the rooms.
 fn summary(survey: Survey, outcome: Outcome) -> Text {
   waits = waiting_times(survey, outcome.findings)
-  if survey.is_plain { waits } else { "{waits}\n{overall(survey.study, outcome.standings)}" }
+  if survey.is_plain() { waits } else { "{waits}\n{overall(survey.study, outcome.standings)}" }
 }
 
 fn waiting_times(survey: Survey, findings: [Finding]) -> Text {
@@ -180,7 +181,7 @@ fn waiting_times(survey: Survey, findings: [Finding]) -> Text {
         "{score.false_approvals}",
         if score.hold.percent() is some(percent) { "{percent}%" } else { "-" },
       ]
-      rows.push(room_first(survey, finding.room.name, cells))
+      rows.push(room_first(survey, name_of(finding.room), cells))
     }
   }
 
@@ -193,7 +194,12 @@ fn overall(study: Study, standings: [Standing]) -> Text {
   var rows: List<List<Text>> = [["filter", "test", "mean", "ruled out in"]]
   for at, candidate in study.candidates {
     standing = standings[at]
-    rooms = if standing.ruled_out_in.is_empty() { "-" } else { standing.ruled_out_in.join(",") }
+    rooms = if standing.ruled_out_in.is_empty() {
+      "-"
+    } else {
+      standing.ruled_out_in.map(room => name_of(room)).join(",")
+    }
+
     rows.push([
       "{candidate.filter}",
       "{candidate.stability}",
@@ -219,7 +225,7 @@ fn recommendation(survey: Survey, outcome: Outcome) -> Text {
   study = survey.study
   candidate = study.candidates[best]
   standing = outcome.standings[best]
-  (marked_in, right_in) = if survey.is_plain {
+  (marked_in, right_in) = if survey.is_plain() {
     ("", "")
   } else {
     (" in working rooms", " in any room")

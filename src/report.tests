@@ -15,7 +15,7 @@ test "the table of waits gives the median, the 95th percentile and the longest w
     hold: Hold { readings: ticks.sum(wait => 241 - wait), lapses: 1 },
   }
 
-  text = waiting_times(Survey.plain(study, still_room()), [survey.found("", 1, [score])])
+  text = waiting_times(Survey.plain(study, still_room()), [survey.found(none, 1, [score])])
   expect text.lines()[2].words().list()[3..] == ["5.00", "9.50", "10.00", "0", "1234", "99%"]
 }
 

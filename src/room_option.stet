@@ -1,5 +1,5 @@
 // One --room option, such as lab:vibration=20,share=3.
-import ./survey { Share, Room }
+import ./room { Room, Share }
 import ./units { Mass }
 import ./weighing { Conditions, Vibration }
 

@@ -1,18 +1,12 @@
 // Runs the same study in each room, and recommends one candidate for all of them.
 import ./display { Candidate }
+import ./room { Room }
 import ./study {
   Comparison, Score, Study, is_always_right, leaves_nobody_waiting, marks_every_weighing,
 }
 import ./weighing { Conditions }
 
-// How much of the work is done in a room.
-pub type Share = Int where 0 <= it <= 1000
-
-// A room that the balance may stand in.
-pub data Room { name: Text, share: Share, conditions: Conditions }
-
-// A plain run is one without --room, and its report names no room.
-pub data Survey { study: Study, rooms: List<Room>, is_plain: Bool = false }
+pub data Survey { study: Study, rooms: List<Room> }
 
 pub data Finding { room: Room, comparison: Comparison }
 
@@ -22,24 +16,24 @@ pub data Standing {
   unsettled: Int = 0,       // and those that didn't, leaving out overloads
   weighted_wait: Int = 0,   // each room's total wait, times its share
   weighted_count: Int = 0,  // each room's number of timed weighings, times its share
-  ruled_out_in: List<Text> = [],
+  ruled_out_in: List<Room> = [],
 }
 
 // The findings are in the order of the rooms. The standings are in the order of the candidates, and
 // `recommended` is a position in that order.
 pub data Outcome { findings: List<Finding>, standings: List<Standing>, recommended: Int? }
 
-// A plain run has just one room, where all of the work is done.
+// A plain run has just one room, which needs no name, and where all of the work is done.
 pub fn Survey.plain(take study: Study, conditions: Conditions) -> Survey {
-  Survey { study, rooms: [Room { name: "", share: 1, conditions }], is_plain: true }
+  Survey { study, rooms: [Room { name: none, share: 1, conditions }] }
 }
 
-fn Room.is_working(self) -> Bool { @share > 0 }
+pub fn Survey.is_plain(self) -> Bool { @rooms.any(room => room.name is none) }
 
 // The trials can't say how long a missing mark would have taken, or whether it would have been
 // right. But where no work is done, a balance may fairly hold the mark back.
-fn Room.rules_out(self, score: Score) -> Bool {
-  score.false_approvals != 0 or (@is_working() and score.unsettled != 0)
+fn rules_out(room: Room, score: Score) -> Bool {
+  score.false_approvals != 0 or (room.is_working() and score.unsettled != 0)
 }
 
 spec fn Finding.score(self, at: Int) -> Score {
@@ -63,7 +57,7 @@ pub fn standing(findings: [Finding], at: Int) -> Standing {
   for finding in findings {
     room = finding.room
     score = finding.comparison.scores[at]
-    if room.rules_out(score) { total.ruled_out_in.push(room.name) }
+    if rules_out(room, score) { total.ruled_out_in.push(room) }
     if not room.is_working() { continue }
     total.marked += score.waits.size
     total.unsettled += score.unsettled

@@ -1,4 +1,5 @@
 import ./benches { brisk, careful, endless, lively_room, reckless, still_room, study_of }
+import ./room { Share }
 import ./units { Span }
 import ./weighing { Bench }
 
@@ -13,7 +14,7 @@ fn waited(ticks: Int, unsettled: Int = 0, false_approvals: Int = 0) -> Score {
 }
 
 // What a room found, for tests that need only its scores.
-pub fn found(name: Str, share: Share, scores: [Score]) -> Finding {
+pub fn found(name: Str?, share: Share, scores: [Score]) -> Finding {
   Finding {
     room: Room { name, share, conditions: still_room() },
     comparison: Comparison { trials: [], scores },
@@ -83,13 +84,10 @@ test "any room rules out by a false approval, and only a working one by a missin
     found("slow", 3, [waited(30, unsettled: 1)]),
     found("wrong", 1, [waited(40, false_approvals: 1)]),
   ]
-  expect standing(findings, 0) == Standing {
-    marked: 5,
-    unsettled: 1,
-    weighted_wait: 2 * 40 + 3 * 60 + 80,
-    weighted_count: 12,
-    ruled_out_in: ["wrong-idle", "slow", "wrong"],
-  }
+  total = standing(findings, 0)
+  expect total.ruled_out_in.filter_map(room => room.name) == ["wrong-idle", "slow", "wrong"]
+  expect Standing { ..total, ruled_out_in: [] }
+    == Standing { marked: 5, unsettled: 1, weighted_wait: 2 * 40 + 3 * 60 + 80, weighted_count: 12 }
 }
 
 test "the shares decide between candidates that are quick in different rooms" {

@@ -2,17 +2,16 @@
 import unicode { Align }
 import ./display { Display, grams }
 import ./judge
-import ./report
 import ./study { Study }
 import ./survey { Survey }
 import ./units { exact_grams, seconds }
 import ./weighing { Conditions }
 
-// Traces the weighing in each room, under that room's line. A plain run has no such line.
+// Traces the weighing in each room, under that room's line. A room with no name needs none.
 pub fn trace_text(survey: Survey, number: Int) -> Text {
   traces = survey.rooms.map(room => {
     readings = readings_text(survey.study, room.conditions, number)
-    if survey.is_plain { readings } else { "{report.room_line(survey, room)}\n{readings}" }
+    if room.name is none { readings } else { "{room.line()}\n{readings}" }
   })
 
   traces.join("\n")
