@@ -1,33 +1,101 @@
-// Words a comparison for the terminal. The summary comes last, so that it stays on the screen.
+// Words a comparison for the terminal. The recommendation comes last, so that it stays on the
+// screen.
 import decimal
 import unicode { Align }
 import ./confidence { Bounds }
 import ./display { Candidate, grams }
 import ./judge { FalseApproval }
 import ./room { Room }
-import ./study { Score, Study, Trial }
+import ./study { Study, Trial }
 import ./survey { Finding, Outcome, Standing, Survey }
 import ./units { exact_grams, seconds }
 import ./waits
 import ./weighing { Bench }
 
-pub fn comparison_text(survey: Survey, outcome: Outcome) -> Text {
-  claim result.contains(false_approvals(survey, outcome.findings))
-  claim result.ends_with(recommendation(survey, outcome))
+table ApprovalColumn | heading: Text | align: Align {
+  room               | "room"        | :left
+  filter             | "filter"      | :left
+  stability          | "test"        | :left
+  weighing           | "weighing"    | :right
+  sample             | "sample"      | :left
+  start              | "from s"      | :right
+  end                | "to s"        | :right
+  shown              | "shown g"     | :right
+  true_load          | "true g"      | :right
+  error              | "error mg"    | :right
+}
 
-  lay_out(
+table WaitColumn  | heading: Text | align: Align {
+  room            | "room"        | :left
+  filter          | "filter"      | :left
+  stability       | "test"        | :left
+  mean            | "mean"        | :right
+  median          | "median"      | :right
+  percentile_95   | "95%"         | :right
+  longest         | "longest"     | :right
+  unmarked        | "no mark"     | :right
+  false_approvals | "false"       | :right
+  held            | "held"        | :right
+}
+
+table OverallColumn | heading: Text  | align: Align {
+  filter            | "filter"       | :left
+  stability         | "test"         | :left
+  mean              | "mean"         | :right
+  ruled_out_in      | "ruled out in" | :left
+}
+
+// What differs between the report of a plain run and that of a run with --room.
+data Layout {
+  approval_columns: List<ApprovalColumn>,
+  wait_columns: List<WaitColumn>,
+  has_overall_table: Bool,
+  marked_in: Text,  // where the recommended candidate marked every weighing
+  right_in: Text,   // and where it had no false approval
+}
+
+const plain_layout = Layout {
+  approval_columns: ApprovalColumn.all.filter(column => column is not :room),
+  wait_columns: WaitColumn.all.filter(column => column is not :room),
+  has_overall_table: false,
+  marked_in: "",
+  right_in: "",
+}
+
+const rooms_layout = Layout {
+  approval_columns: ApprovalColumn.all,
+  wait_columns: WaitColumn.all,
+  has_overall_table: true,
+  marked_in: " in working rooms",
+  right_in: " in any room",
+}
+
+fn layout_for(survey: Survey) -> Layout {
+  if survey.is_plain() { plain_layout } else { rooms_layout }
+}
+
+pub fn comparison_text(survey: Survey, outcome: Outcome) -> Text {
+  claim result.contains(
+    false_approvals(layout_for(survey).approval_columns, survey.study, outcome.findings)
+  )
+  claim result.ends_with(recommendation(layout_for(survey), survey.study, outcome))
+
+  layout = layout_for(survey)
+  join_sections(
     settings(survey),
-    false_approvals(survey, outcome.findings),
-    summary(survey, outcome),
-    recommendation(survey, outcome),
+    false_approvals(layout.approval_columns, survey.study, outcome.findings),
+    wait_tables(layout, survey.study, outcome),
+    recommendation(layout, survey.study, outcome),
   )
 }
 
-// Puts a blank line between the report's sections.
-fn lay_out(heading: Str, approvals: Str, waits: Str, advice: Str) -> Text {
+// Puts a blank line between the report's sections. It's a function of its own for the prover's
+// sake, which proves this of any four texts, but gives up if it's inline among the code that makes
+// them.
+fn join_sections(heading: Str, approvals: Str, tables: Str, advice: Str) -> Text {
   claim result.contains(approvals) and result.ends_with(advice)
 
-  "{heading}\n{approvals}\n{waits}\n{advice}"
+  "{heading}\n{approvals}\n{tables}\n{advice}"
 }
 
 fn settings(survey: Survey) -> Text {
@@ -41,13 +109,7 @@ fn settings(survey: Survey) -> Text {
     """
 }
 
-fn name_of(room: Room) -> Text { room.name else "" }
-
-// Puts the room's column before the others, except in a plain run.
-fn room_first<T>(survey: Survey, take room: T, take others: List<T>) -> List<T> {
-  if not survey.is_plain() { others.insert(0, room) }
-  others
-}
+fn name_of(room: Room) -> Text { room.name else panic("a plain run's report names no room") }
 
 // A false approval, with the positions of its candidate and its trial.
 data Occasion { at: Int, index: Int, approval: FalseApproval }
@@ -88,47 +150,43 @@ spec fn approval_count(trial: Trial, at: Int) -> Int {
   if trial.verdicts.get(at) is some(verdict) { verdict.false_approvals.size } else { 0 }
 }
 
-fn approval_row(study: Study, trials: [Trial], occasion: Occasion) -> List<Text> {
+fn approval_row(
+  columns: [ApprovalColumn],
+  study: Study,
+  finding: Finding,
+  occasion: Occasion,
+) -> List<Text> {
   Occasion { at, index, approval } = occasion
-  [
-    "{study.candidates[at].filter}",
-    "{study.candidates[at].stability}",
-    "{index + 1}",
-    trials[index].sample.kind.name,
-    seconds(approval.first_tick + 1),
-    seconds(approval.last_tick + 1),
-    grams(approval.worst.shown, study.step),
-    exact_grams(approval.worst.true_load),
-    error_milligrams(approval.worst.error()),
-  ]
+  columns.map(column => match column {
+    :room => name_of(finding.room)
+    :filter => "{study.candidates[at].filter}"
+    :stability => "{study.candidates[at].stability}"
+    :weighing => "{index + 1}"
+    :sample => finding.comparison.trials[index].sample.kind.name
+    :start => seconds(approval.first_tick + 1)
+    :end => seconds(approval.last_tick + 1)
+    :shown => grams(approval.worst.shown, study.step)
+    :true_load => exact_grams(approval.worst.true_load)
+    :error => error_milligrams(approval.worst.error())
+  })
 }
 
 // Returns one room's rows of the table of false approvals.
-fn approval_rows(survey: Survey, finding: Finding) -> List<List<Text>> {
+fn approval_rows(columns: [ApprovalColumn], study: Study, finding: Finding) -> List<List<Text>> {
   // There's a row for each occasion, and no other.
-  spec listed = occasions(survey.study, finding.comparison.trials)
+  spec listed = occasions(study, finding.comparison.trials)
   claim result.size == listed.size
   claim every row, occasion in listed {
-    result[row] == room_first(
-      survey,
-      name_of(finding.room),
-      approval_row(survey.study, finding.comparison.trials, occasion),
-    )
+    result[row] == approval_row(columns, study, finding, occasion)
   }
 
-  trials = finding.comparison.trials
-  occasions(survey.study, trials).map(
-    occasion => room_first(
-      survey,
-      name_of(finding.room),
-      approval_row(survey.study, trials, occasion),
-    )
-  )
+  occasions(study, finding.comparison.trials)
+    .map(occasion => approval_row(columns, study, finding, occasion))
 }
 
-fn false_approvals(survey: Survey, findings: [Finding]) -> Text {
+fn false_approvals(columns: [ApprovalColumn], study: Study, findings: [Finding]) -> Text {
   // The section ends with a table that has a heading, and then the rows of each room in turn.
-  spec listed = findings.flat_map(finding => approval_rows(survey, finding))
+  spec listed = findings.flat_map(finding => approval_rows(columns, study, finding))
   claim if listed.is_empty() {
     result == "False approvals: none\n"
   } else {
@@ -139,81 +197,70 @@ fn false_approvals(survey: Survey, findings: [Finding]) -> Text {
     }
   }
 
-  rows = findings.flat_map(finding => approval_rows(survey, finding))
+  rows = findings.flat_map(finding => approval_rows(columns, study, finding))
   if rows.is_empty() { return "False approvals: none\n" }
-  heading: List<Text> = [
-    "filter", "test", "weighing", "sample", "from s", "to s", "shown g", "true g", "error mg",
-  ]
-  alignments: List<Align> = [:left, :left, :right, :left, :right, :right, :right, :right, :right]
-  "False approvals, each with its worst reading:\n" + unicode.format_table(
-    [room_first(survey, "room", heading)] + rows,
-    room_first(survey, Align.left, alignments),
-  )
+  heading = columns.map(column => column.heading)
+  "False approvals, each with its worst reading:\n"
+    + unicode.format_table([heading] + rows, columns.map(column => column.align))
 }
 
 fn error_milligrams(nanograms: Int) -> Text {
   "{if nanograms > 0 { "+" } else { "" }}{decimal.text(nanograms, 6)}"
 }
 
-// Gives each room's waits and then, except in a plain run, the means over all of the rooms.
-fn summary(survey: Survey, outcome: Outcome) -> Text {
-  waits = waiting_times(survey, outcome.findings)
-  if survey.is_plain() { waits } else { "{waits}\n{overall(survey.study, outcome.standings)}" }
+fn wait_tables(layout: Layout, study: Study, outcome: Outcome) -> Text {
+  by_room = waiting_times(layout.wait_columns, study, outcome.findings)
+  if layout.has_overall_table { "{by_room}\n{overall(study, outcome.standings)}" } else { by_room }
 }
 
-fn waiting_times(survey: Survey, findings: [Finding]) -> Text {
-  study = survey.study
-  heading: List<Text> = [
-    "filter", "test", "mean", "median", "95%", "longest", "no mark", "false", "held",
-  ]
-  var rows: List<List<Text>> = [room_first(survey, "room", heading)]
+fn wait_row(columns: [WaitColumn], study: Study, finding: Finding, at: Int) -> List<Text> {
+  score = finding.comparison.scores[at]
+  duration = study.bench.duration
+  columns.map(column => match column {
+    :room => name_of(finding.room)
+    :filter => "{study.candidates[at].filter}"
+    :stability => "{study.candidates[at].stability}"
+    :mean => "{waits.mean(score)}"
+    :median => "{waits.percentile(score, 50, duration)}"
+    :percentile_95 => "{waits.percentile(score, 95, duration)}"
+    :longest => "{waits.percentile(score, 100, duration)}"
+    :unmarked => "{score.unsettled}"
+    :false_approvals => "{score.false_approvals}"
+    :held => if score.hold.percent() is some(percent) { "{percent}%" } else { "-" }
+  })
+}
+
+fn waiting_times(columns: [WaitColumn], study: Study, findings: [Finding]) -> Text {
+  var rows: List<List<Text>> = [columns.map(column => column.heading)]
   for finding in findings {
-    for at, candidate in study.candidates {
-      score = finding.comparison.scores[at]
-      cells: List<Text> = [
-        "{candidate.filter}",
-        "{candidate.stability}",
-        "{waits.mean(score)}",
-        "{waits.percentile(score, 50, study.bench.duration)}",
-        "{waits.percentile(score, 95, study.bench.duration)}",
-        "{waits.percentile(score, 100, study.bench.duration)}",
-        "{score.unsettled}",
-        "{score.false_approvals}",
-        if score.hold.percent() is some(percent) { "{percent}%" } else { "-" },
-      ]
-      rows.push(room_first(survey, name_of(finding.room), cells))
-    }
+    for at in 0..study.candidates.size { rows.push(wait_row(columns, study, finding, at)) }
   }
 
-  alignments: List<Align> = [:left, :left, :right, :right, :right, :right, :right, :right, :right]
   "Seconds until the stable mark, leaving out overloads:\n"
-    + unicode.format_table(rows, room_first(survey, Align.left, alignments))
+    + unicode.format_table(rows, columns.map(column => column.align))
+}
+
+fn overall_row(candidate: Candidate, standing: Standing) -> List<Text> {
+  names = standing.ruled_out_in.map(room => name_of(room))
+  OverallColumn.all.map(column => match column {
+    :filter => "{candidate.filter}"
+    :stability => "{candidate.stability}"
+    :mean => "{waits.overall_mean(standing)}"
+    :ruled_out_in => if names.is_empty() { "-" } else { names.join(",") }
+  })
 }
 
 fn overall(study: Study, standings: [Standing]) -> Text {
-  var rows: List<List<Text>> = [["filter", "test", "mean", "ruled out in"]]
-  for at, candidate in study.candidates {
-    standing = standings[at]
-    rooms = if standing.ruled_out_in.is_empty() {
-      "-"
-    } else {
-      standing.ruled_out_in.map(room => name_of(room)).join(",")
-    }
+  var rows: List<List<Text>> = [OverallColumn.all.map(column => column.heading)]
+  for at, candidate in study.candidates { rows.push(overall_row(candidate, standings[at])) }
 
-    rows.push([
-      "{candidate.filter}",
-      "{candidate.stability}",
-      "{waits.overall_mean(standing)}",
-      rooms,
-    ])
-  }
-
-  "Over all rooms, weighted by share:\n" + unicode.format_table(rows, [:left, :left, :right, :left])
+  "Over all rooms, weighted by share:\n"
+    + unicode.format_table(rows, OverallColumn.all.map(column => column.align))
 }
 
-fn recommendation(survey: Survey, outcome: Outcome) -> Text {
+fn recommendation(layout: Layout, study: Study, outcome: Outcome) -> Text {
   claim if outcome.recommended is some(at) {
-    chosen = survey.study.candidates[at]
+    chosen = study.candidates[at]
     result.starts_with("Recommended: --filter {chosen.filter} --test {chosen.stability}\n")
   } else {
     result.starts_with("Recommended: none.")
@@ -222,20 +269,14 @@ fn recommendation(survey: Survey, outcome: Outcome) -> Text {
   best = outcome.recommended
     else return "Recommended: none. Every candidate approved a wrong reading or left a weighing without the mark.\n"
 
-  study = survey.study
   candidate = study.candidates[best]
   standing = outcome.standings[best]
-  (marked_in, right_in) = if survey.is_plain() {
-    ("", "")
-  } else {
-    (" in working rooms", " in any room")
-  }
 
   // The rooms share their weighings, so the bounds count those of just one.
   bounds = confidence.bounds(outcome.findings[0].comparison.trials, study.candidates.size)
   """
     Recommended: --filter {candidate.filter} --test {candidate.stability}
-    It marked {standing.marked} of {standing.marked + standing.unsettled} weighings{marked_in}, with a mean wait of {waits.overall_mean(standing)} s and no false approval{right_in}.
+    It marked {standing.marked} of {standing.marked + standing.unsettled} weighings{layout.marked_in}, with a mean wait of {waits.overall_mean(standing)} s and no false approval{layout.right_in}.
     It could still be wrong in up to {bounds.mix} of weighings that last {study.bench.duration} (95% confidence). More --weighings narrow that.
     {bounds_by_kind(bounds)}
 
