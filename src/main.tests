@@ -1,5 +1,5 @@
-// Runs the real main on a simulated machine. The tests that use this are in command/, which has a
-// file for each subject.
+// Runs the real main on a simulated machine. The tests that use this are in the main_*.tests files,
+// one for each subject.
 import server/scenarios { CommandResult, run_command }
 import ./audit
 

@@ -1,6 +1,6 @@
 // The command lines that are refused, and what's said about each.
 import server/scenarios { CommandResult }
-import ../main { settle }
+import ./main { settle }
 
 with scenarios
 

@@ -1,8 +1,8 @@
 // What --trace prints for a run without --room.
 import decimal
 import server/scenarios
-import ../audit
-import ../main { settle, success, traced }
+import ./audit
+import ./main { settle, success, traced }
 
 with scenarios
 

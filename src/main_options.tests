@@ -1,6 +1,6 @@
 // That each option has its effect, and what stands in for one that's left out.
 import server/scenarios
-import ../main { settle, success, traced }
+import ./main { settle, success, traced }
 
 with scenarios
 

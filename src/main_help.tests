@@ -1,6 +1,6 @@
 // What --help says, with its figures measured in the simulation.
 import server/scenarios
-import ../main { settle, traced }
+import ./main { settle, traced }
 
 with scenarios
 

@@ -1,7 +1,7 @@
 // The confidence bounds under the recommendation.
 import server/scenarios
-import ../audit
-import ../main { settle, success }
+import ./audit
+import ./main { settle, success }
 
 with scenarios
 

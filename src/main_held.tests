@@ -1,7 +1,7 @@
 // The report's column for how well the mark stays on.
 import server/scenarios
-import ../audit { table_rows }
-import ../main { no_winner, settle, success, traced }
+import ./audit { table_rows }
+import ./main { no_winner, settle, success, traced }
 
 with scenarios
 

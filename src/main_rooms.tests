@@ -1,8 +1,8 @@
 // Reports and traces with --room.
 import decimal
 import server/scenarios
-import ../audit { table_rows }
-import ../main { no_winner, settle, success }
+import ./audit { table_rows }
+import ./main { no_winner, settle, success }
 
 with scenarios
 

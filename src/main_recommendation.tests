@@ -1,6 +1,6 @@
 // Which candidate is recommended, and the waits that decide it, in a run without --room.
 import server/scenarios
-import ../main { no_winner, settle, success }
+import ./main { no_winner, settle, success }
 
 with scenarios
 

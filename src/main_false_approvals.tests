@@ -1,8 +1,8 @@
 // The report's list of false approvals, and an audit of the whole report against the traces.
 import decimal
 import server/scenarios
-import ../audit { table_rows }
-import ../main { settle, success, traced }
+import ./audit { table_rows }
+import ./main { settle, success, traced }
 
 with scenarios
 

@@ -1,6 +1,6 @@
 // Stability tests that have a MASS, and so allow more digits as the displayed weight grows.
 import server/scenarios
-import ../main { no_winner, settle, success, traced }
+import ./main { no_winner, settle, success, traced }
 
 with scenarios
 
