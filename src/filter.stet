@@ -23,11 +23,13 @@ pub Filter is FromText {
   misfit = "must be mean:TIME:PASSES, lowpass:TIME:PASSES or adaptive:TIME:DIGITS, with a time in steps of 50ms and 1 to 16 passes"
 
   fn read(text: Str) -> Filter? {
-    (name, span, count) = try units.read_setting(text)
+    [name, time, number] = text.split(':').list() else return none
+    span = try Span.read(time)
+    count = try number.parse_digits(10)
     match name {
       "mean" => :mean(span, try Passes.of(count))
       "lowpass" => :lowpass(span, try Passes.of(count))
-      "adaptive" => :adaptive(span, count)
+      "adaptive" => :adaptive(span, try Digits.of(count))
       else => none
     }
   }

@@ -13,6 +13,14 @@ pub Limit is Shown {
   }
 }
 
+// Reads DIGITS or DIGITS:MASS.
+fn Limit.read(text: Str) -> Limit? {
+  (number, rest) = text.cut(':')
+  digits = try Digits.of(try number.parse_digits(10))
+  mass = rest else return Limit { digits }
+  Limit { digits, mass: try MassPerDigit.of(try Mass.read(mass)) }
+}
+
 pub Test is Shown {
   fn text(self) -> Text {
     match self {
@@ -26,10 +34,10 @@ pub Test is FromText {
   misfit = "must be band:TIME:DIGITS or trend:TIME:DIGITS, with a time in steps of 50ms, and may end in :MASS, a mass above zero such as 100g"
 
   fn read(text: Str) -> Test? {
-    (setting, fourth_part) = if text.count(":") == 3 { text.cut_last(':') } else { (text, none) }
-    (name, window, digits) = try units.read_setting(setting)
-    var limit = Limit { digits }
-    if fourth_part is some(mass) { limit.mass = try MassPerDigit.of(try Mass.read(mass)) }
+    (name, some(settings)) = text.cut(':') else return none
+    (time, some(rest)) = settings.cut(':') else return none
+    window = try Span.read(time)
+    limit = try Limit.read(rest)
     match name {
       "band" => :band(window, limit)
       "trend" => :trend(window, limit)

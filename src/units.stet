@@ -67,9 +67,3 @@ pub fn seconds(ticks: Int) -> Text { decimal.text(ticks * tick_ms / 10, 2) }
 
 // Writes a mass in grams, to the nanogram.
 pub fn exact_grams(nanograms: Int) -> Text { decimal.text(nanograms, 9) }
-
-// Splits a filter's or a stability test's text, such as mean:1s:2, into its three parts.
-pub fn read_setting(text: Str) -> (Str, Span, Digits)? {
-  [name, span, count] = text.split(':').list() else return none
-  (name, try Span.read(span), try Digits.of(try count.parse_digits(10)))
-}
