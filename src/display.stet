@@ -1,11 +1,8 @@
 // What the balance shows: the filtered signal in whole digits, with or without the stable mark.
 // This is the balance's firmware, so it's given the sensors and never the true load.
-import decimal
 import ./filter { Filter }
 import ./stability { Test }
-import ./units { Mass }
-
-pub type Step = Mass where it.nanograms >= 1, "must be more than zero"
+import ./units { PositiveMass }
 
 pub data Candidate { filter: Filter, stability: Test }
 
@@ -13,7 +10,7 @@ pub data Candidate { filter: Filter, stability: Test }
 pub type Display = moving(Int) | stable(Int) | overload
 
 // Returns the whole number of steps that's nearest to this level, which is in nanograms.
-fn nearest_digit(level: F64, step: Step) -> Int {
+fn nearest_digit(level: F64, step: PositiveMass) -> Int {
   // The display is never off by more than half a step. The extra thousandth is for float error.
   claim if level.abs() <= 1.0e12 * F64(step.nanograms) {
     (F64(result) - level / F64(step.nanograms)).abs() <= 0.501
@@ -23,7 +20,7 @@ fn nearest_digit(level: F64, step: Step) -> Int {
 }
 
 // Returns the filter's output, rounded to the nearest digit.
-pub fn read_digits(filter: Filter, step: Step, signal: [F64]) -> List<Int> {
+pub fn read_digits(filter: Filter, step: PositiveMass, signal: [F64]) -> List<Int> {
   claim result.size == signal.size
   claim every tick, digit in result {
     digit == nearest_digit(filter.apply(signal, F64(step.nanograms))[tick], step)
@@ -36,7 +33,7 @@ pub fn read_digits(filter: Filter, step: Step, signal: [F64]) -> List<Int> {
 // has no way to influence it.
 pub fn show(
   candidate: Candidate,
-  step: Step,
+  step: PositiveMass,
   signal: [F64],
   overload_switch: [Bool],
 ) -> List<Display> uses nothing {
@@ -72,17 +69,4 @@ pub fn show(
       Display.moving(weight)
     }
   })
-}
-
-// Writes a mass in grams, with as many decimal places as the step needs. It never rounds, so a
-// mass that isn't a multiple of the step would get more.
-pub fn grams(nanograms: Int, step: Step) -> Text {
-  var places: decimal.Places = 9, count = nanograms, step_count = Int(step.nanograms)
-  while places > 0 and step_count % 10 == 0 and count % 10 == 0 {
-    places -= 1
-    count /= 10
-    step_count /= 10
-  }
-
-  decimal.text(count, places)
 }

@@ -1,6 +1,6 @@
 import ./benches { mass }
 import ./stability { Limit }
-import ./units { Span }
+import ./units { Mass, Span }
 
 // It doesn't smooth, and is stable when two readings in a row are the same.
 const hasty = Candidate {
@@ -18,7 +18,7 @@ test "a reading halfway between two steps rounds away from zero" {
   expect shown == [:moving(4), :moving(-4), :moving(8), :moving(-8), :moving(12), :moving(-12)]
 }
 
-test "rounding matches whole-number arithmetic" (level: i32, step: Step) {
+test "rounding matches whole-number arithmetic" (level: i32, step: PositiveMass) {
   size = (2 * Int(level).abs() + step.nanograms) / (2 * step.nanograms)
   expect nearest_digit(F64(level), step) == Int(level).sign() * size
 }
@@ -33,16 +33,4 @@ test "an adaptive filter's jump is counted in the display's own digits" {
 test "an overload hides the weight and the mark, however steady the signal is" {
   shown = show(hasty, Mass { nanograms: 5 }, [10.0; 4], [false, false, true, false])
   expect shown == [:moving(10), :stable(10), :overload, :stable(10)]
-}
-
-test "a weight prints with the step's decimal places" {
-  expect grams(12_000_000_000, mass("0.1mg")) == "12.0000"
-  expect grams(-100_000, mass("0.1mg")) == "-0.0001"
-  expect grams(0, mass("5mg")) == "0.000"
-  expect grams(20_000_000_000, mass("10g")) == "20"
-  expect grams(7, mass("0.001ug")) == "0.000000007"
-}
-
-test "printing a mass loses nothing" (nanograms: Int, step: Step) {
-  expect decimal.read(grams(nanograms, step), 9) == nanograms
 }

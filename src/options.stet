@@ -1,13 +1,13 @@
 // The command line, and the survey that it describes.
 import cli
-import ./display { Candidate, Step }
+import ./display { Candidate }
 import ./filter { Filter }
-import ./pan { Capacity, Design, ServoDamping, ServoHz }
+import ./pan { Design, ServoDamping, ServoHz }
 import ./room_option { RoomOption }
 import ./stability { Limit, Test }
 import ./study { Count, Study }
 import ./survey { Survey }
-import ./units { Mass, Span }
+import ./units { Mass, PositiveMass, Span }
 import ./weighing { Bench, Conditions, Vibration }
 
 // Simulates a precision balance, and tries every filter with every stability test on the same
@@ -49,8 +49,8 @@ pub data Options {
   seed: Int = 1,  // chooses the weighings
   duration: Span = span("12s"),  // how long each weighing is watched
   tolerance: Mass?,  // how far off a stable weight may be (default: two steps)
-  capacity: Capacity = mass("220g"),  // the heaviest load that isn't an overload
-  step: Step = mass("0.1mg"),  // the display step
+  capacity: PositiveMass = mass("220g"),  // the heaviest load that isn't an overload
+  step: PositiveMass = mass("0.1mg"),  // the display step
   servo: ServoHz = 6.0,  // the frequency that the controller is tuned for
   damping: ServoDamping = 0.8,  // the damping ratio that the controller is tuned for
   vibration: Vibration = 60.0,  // the bench's RMS acceleration, in micrometers per second squared

@@ -3,7 +3,7 @@
 // Masses are in nanograms, and a force is the mass that would weigh as much. The spring carries the
 // pan's own weight when the pan is level, so at rest the coil's force equals the load.
 import math { tau }
-import ./units { Mass, tick_seconds }
+import ./units { PositiveMass, tick_seconds }
 
 pub const steps_per_tick = 100
 pub const step_seconds: F64 = tick_seconds / F64(steps_per_tick)
@@ -19,9 +19,7 @@ const coil_limit_ratio: F64 = 1.2  // the coil's greatest force, as a fraction o
 pub type ServoHz = F64 where 1.0 <= it <= 20.0, "must be from 1 to 20"
 pub type ServoDamping = F64 where 0.3 <= it <= 2.0, "must be from 0.3 to 2"
 
-pub type Capacity = Mass where it.nanograms >= 1, "must be more than zero"
-
-pub data Design { capacity: Capacity, servo_hz: ServoHz, servo_damping: ServoDamping }
+pub data Design { capacity: PositiveMass, servo_hz: ServoHz, servo_damping: ServoDamping }
 
 // What acts on the pan from outside.
 pub data Forces {

@@ -1,7 +1,9 @@
+import ./units { PositiveMass }
+
 const gram: F64 = 1.0e9
 
 fn design_with(servo_hz: ServoHz, servo_damping: ServoDamping) -> Design {
-  Design { capacity: Mass { nanograms: 200_000_000_000 }, servo_hz, servo_damping }
+  Design { capacity: units.Mass { nanograms: 200_000_000_000 }, servo_hz, servo_damping }
 }
 
 // Returns the coil's force at the end.

@@ -1,14 +1,13 @@
 // Words a comparison for the terminal. The recommendation comes last, so that it stays on the
 // screen.
-import decimal
 import unicode { Align }
 import ./confidence { Bounds }
-import ./display { Candidate, grams }
+import ./display { Candidate }
 import ./judge { FalseApproval }
 import ./room { Room }
 import ./study { Study, Trial }
 import ./survey { Finding, Outcome, Standing, Survey }
-import ./units { exact_grams, seconds }
+import ./units { exact_grams, grams, seconds, signed_milligrams }
 import ./waits
 import ./weighing { Bench }
 
@@ -167,7 +166,7 @@ fn approval_row(
     :end => seconds(approval.last_tick + 1)
     :shown => grams(approval.worst.shown, study.step)
     :true_load => exact_grams(approval.worst.true_load)
-    :error => error_milligrams(approval.worst.error())
+    :error => signed_milligrams(approval.worst.error())
   })
 }
 
@@ -202,10 +201,6 @@ fn false_approvals(columns: [ApprovalColumn], study: Study, findings: [Finding])
   heading = columns.map(column => column.heading)
   "False approvals, each with its worst reading:\n"
     + unicode.format_table([heading] + rows, columns.map(column => column.align))
-}
-
-fn error_milligrams(nanograms: Int) -> Text {
-  "{if nanograms > 0 { "+" } else { "" }}{decimal.text(nanograms, 6)}"
 }
 
 fn wait_tables(layout: Layout, study: Study, outcome: Outcome) -> Text {

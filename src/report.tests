@@ -29,5 +29,3 @@ test "the recommendation gives the number of weighings, the mean wait and the ri
     "That is for a mix of samples. The bound is 63.16% for solids alone, and 95.00% for evaporating samples alone.",
   ]
 }
-
-expect [250_000, -1].map(error => error_milligrams(error)) == ["+0.250000", "-0.000001"]

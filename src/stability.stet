@@ -1,11 +1,10 @@
 // The stability tests. All that one is given is the display's digits so far, and its step.
-import ./units { Digits, Mass, Span }
+import ./units { Digits, Mass, PositiveMass, Span }
 
 pub type Test = band(window: Span, limit: Limit) | trend(window: Span, limit: Limit)
 
 // A test allows `digits`, and one more for each whole `mass` on the display.
-pub data Limit { digits: Digits, mass: MassPerDigit? = none }
-pub type MassPerDigit = Mass where it.nanograms >= 1
+pub data Limit { digits: Digits, mass: PositiveMass? = none }
 
 pub Limit is Shown {
   fn text(self) -> Text {
@@ -18,7 +17,7 @@ fn Limit.read(text: Str) -> Limit? {
   (number, rest) = text.cut(':')
   digits = try Digits.of(try number.parse_digits(10))
   mass = rest else return Limit { digits }
-  Limit { digits, mass: try MassPerDigit.of(try Mass.read(mass)) }
+  Limit { digits, mass: try PositiveMass.of(try Mass.read(mass)) }
 }
 
 pub Test is Shown {

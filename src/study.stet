@@ -1,9 +1,9 @@
 // Runs every candidate on the same weighings in one room, and scores them.
 import parallel
-import ./display { Candidate, Display, Step }
+import ./display { Candidate, Display }
 import ./judge { Verdict, approves_wrongly, stays_on }
 import ./stability
-import ./units { Mass }
+import ./units { Mass, PositiveMass }
 import ./weighing { Bench, Conditions, Kind, Sample, Weighing }
 
 pub type Count = Int where 1 <= it, "must be at least 1"
@@ -12,7 +12,7 @@ pub type Count = Int where 1 <= it, "must be at least 1"
 pub data Study {
   bench: Bench,
   weighings: Count,
-  step: Step,
+  step: PositiveMass,
   tolerance: Mass,
   candidates: List<Candidate>,
 }

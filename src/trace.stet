@@ -1,10 +1,10 @@
 // Shows one weighing reading by reading, to see why a candidate waited or went wrong.
 import unicode { Align }
-import ./display { Display, grams }
+import ./display { Display }
 import ./judge
 import ./study { Study }
 import ./survey { Survey }
-import ./units { exact_grams, seconds }
+import ./units { exact_grams, force_grams, grams, seconds }
 import ./weighing { Conditions }
 
 // Traces the weighing in each room, under that room's line. A room with no name needs none.
@@ -22,7 +22,7 @@ fn readings_text(study: Study, conditions: Conditions, number: Int) -> Text {
   recorded = study.record(conditions, number)
   var rows: List<List<Text>> = [["", "", ""], ["s", "true g", "coil g"]]
   for tick, load in recorded.true_loads {
-    rows.push([seconds(tick + 1), exact_grams(load), (recorded.signal[tick] / 1.0e9).to_fixed(9)])
+    rows.push([seconds(tick + 1), exact_grams(load), force_grams(recorded.signal[tick])])
   }
 
   for candidate in study.candidates {

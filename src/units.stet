@@ -1,4 +1,5 @@
-// Masses and lengths of time, as the user writes them and as the simulation counts them.
+// Masses and lengths of time, as the user writes them, as the simulation counts them, and as a
+// report or a trace prints them.
 import decimal
 
 // A tonne. Every whole number of nanograms up to here is exact in the simulation's floats.
@@ -15,6 +16,8 @@ pub type Ticks = Int where 1 <= it <= max_ticks
 pub type Digits = Int where 0 <= it
 
 pub data Mass { nanograms: Nanograms }
+pub type PositiveMass = Mass where it.nanograms >= 1, "must be more than zero"
+
 pub data Span { ticks: Ticks }
 
 // A longer suffix comes before any that it ends with.
@@ -67,3 +70,24 @@ pub fn seconds(ticks: Int) -> Text { decimal.text(ticks * tick_ms / 10, 2) }
 
 // Writes a mass in grams, to the nanogram.
 pub fn exact_grams(nanograms: Int) -> Text { decimal.text(nanograms, 9) }
+
+// Writes a mass in grams, with as many decimal places as the step needs. It never rounds, so a
+// mass that isn't a multiple of the step would get more.
+pub fn grams(nanograms: Int, step: PositiveMass) -> Text {
+  var places: decimal.Places = 9, count = nanograms, step_count = Int(step.nanograms)
+  while places > 0 and step_count % 10 == 0 and count % 10 == 0 {
+    places -= 1
+    count /= 10
+    step_count /= 10
+  }
+
+  decimal.text(count, places)
+}
+
+// Writes a difference of masses in milligrams, to the nanogram, with its sign unless it's zero.
+pub fn signed_milligrams(nanograms: Int) -> Text {
+  "{if nanograms > 0 { "+" } else { "" }}{decimal.text(nanograms, 6)}"
+}
+
+// Writes a force as the grams that would weigh as much, rounded to the nanogram.
+pub fn force_grams(nanograms: F64) -> Text { (nanograms / 1.0e9).to_fixed(9) }

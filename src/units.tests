@@ -1,3 +1,5 @@
+import ./benches
+
 test "a mass is read in each unit" {
   expect Mass.read("1.5kg") == Mass { nanograms: 1_500_000_000_000 }
   expect Mass.read("220g") == Mass { nanograms: 220_000_000_000 }
@@ -24,5 +26,18 @@ test "masses and times read back as they print" (mass: Mass, span: Span) {
   expect Span.read("{span}") == span
 }
 
+test "a weight prints with the step's decimal places" {
+  expect grams(12_000_000_000, benches.mass("0.1mg")) == "12.0000"
+  expect grams(-100_000, benches.mass("0.1mg")) == "-0.0001"
+  expect grams(0, benches.mass("5mg")) == "0.000"
+  expect grams(20_000_000_000, benches.mass("10g")) == "20"
+  expect grams(7, benches.mass("0.001ug")) == "0.000000007"
+}
+
+test "printing a mass loses nothing" (nanograms: Int, step: PositiveMass) {
+  expect decimal.read(grams(nanograms, step), 9) == nanograms
+}
+
+expect [250_000, -1].map(error => signed_milligrams(error)) == ["+0.250000", "-0.000001"]
 expect "{Mass { nanograms: 0 }} {Mass { nanograms: 220_000_000_000 }}" == "0mg 220g"
 expect "{Span { ticks: 200 }} {seconds(21)}" == "10s 1.05"
