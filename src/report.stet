@@ -219,7 +219,7 @@ fn wait_row(columns: [WaitColumn], study: Study, finding: Finding, at: Int) -> L
     :median => "{waits.percentile(score, 50, duration)}"
     :percentile_95 => "{waits.percentile(score, 95, duration)}"
     :longest => "{waits.percentile(score, 100, duration)}"
-    :unmarked => "{score.unsettled}"
+    :unmarked => "{score.unmarked}"
     :false_approvals => "{score.false_approvals}"
     :held => if score.hold.percent() is some(percent) { "{percent}%" } else { "-" }
   })
@@ -271,7 +271,7 @@ fn recommendation(layout: Layout, study: Study, outcome: Outcome) -> Text {
   bounds = confidence.bounds(outcome.findings[0].comparison.trials, study.candidates.size)
   """
     Recommended: --filter {candidate.filter} --test {candidate.stability}
-    It marked {standing.marked} of {standing.marked + standing.unsettled} weighings{layout.marked_in}, with a mean wait of {waits.overall_mean(standing)} s and no false approval{layout.right_in}.
+    It marked {standing.marked} of {standing.marked + standing.unmarked} weighings{layout.marked_in}, with a mean wait of {waits.overall_mean(standing)} s and no false approval{layout.right_in}.
     It could still be wrong in up to {bounds.mix} of weighings that last {study.bench.duration} (95% confidence). More --weighings narrow that.
     {bounds_by_kind(bounds)}
 

@@ -9,7 +9,7 @@ test "the table of waits gives the median, the 95th percentile and the longest w
   ticks = List.filled_by(200, index => index + 1)
   score = Score {
     waits: ticks,
-    unsettled: 0,
+    unmarked: 0,
     total_wait: ticks.sum(),
     false_approvals: 1234,
     hold: Hold { readings: ticks.sum(wait => 241 - wait), lapses: 1 },

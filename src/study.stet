@@ -35,11 +35,11 @@ pub fn Hold.percent(self) -> Int? {
   if @readings == 0 { none } else { 100 * (@readings - @lapses) / @readings }
 }
 
-// Overloads have no waiting time, so they count as neither settled nor unsettled.
+// Overloads have no waiting time, so they count as neither marked nor unmarked.
 pub data Score {
   waits: List<Int>,  // ticks until the first mark, in each weighing that got one, shortest first
-  unsettled: Int,
-  total_wait: Int,  // where an unsettled weighing counts as its whole duration
+  unmarked: Int,     // weighings that ended without one, which the report calls "no mark"
+  total_wait: Int,   // where an unmarked weighing counts as its whole duration
   false_approvals: Int,
   hold: Hold = Hold {},
 }
@@ -141,8 +141,14 @@ fn Study.verdict(self, candidate: Candidate, recorded: Weighing) -> Verdict {
   judge.judge(@displays(candidate, recorded), recorded.true_loads, @tolerance)
 }
 
-// Says whether the trial has all that the score needs to know of this candidate in this weighing.
-spec fn sums_up(trial: Trial, study: Study, conditions: Conditions, at: Int, number: Int) -> Bool {
+// The trial has this weighing's sample, and its verdict is true to what this candidate displayed.
+spec fn matches_displays(
+  trial: Trial,
+  study: Study,
+  conditions: Conditions,
+  at: Int,
+  number: Int,
+) -> Bool {
   recorded = weighing.simulate(study.bench, conditions, number)
   0 <= at < study.candidates.size
     and trial.verdicts.size == study.candidates.size
@@ -160,7 +166,7 @@ fn Study.run_trial(self, conditions: Conditions, number: Int) -> Trial {
   }
 
   claim result.sample == weighing.simulate(@bench, conditions, number).sample
-  claim every at in 0..@candidates.size { sums_up(result, self, conditions, at, number) }
+  claim every at in 0..@candidates.size { matches_displays(result, self, conditions, at, number) }
   claim if result.sample.kind is :overload {
     every verdict in result.verdicts { verdict.first_stable_tick is none }
   }
@@ -180,7 +186,7 @@ spec fn wait(mark: Int?, kind: Kind, duration_ticks: Int) -> Int {
 
 spec fn Trial.mark(self, at: Int) -> Int? { (try @verdicts.get(at)).first_stable_tick }
 
-spec fn total_wait(trials: [Trial], at: Int, duration_ticks: Int) -> Int {
+spec fn sum_of_waits(trials: [Trial], at: Int, duration_ticks: Int) -> Int {
   trials.sum(trial => wait(trial.mark(at), trial.sample.kind, duration_ticks))
 }
 
@@ -198,14 +204,13 @@ fn score(trials: [Trial], at: Int, duration_ticks: Int) -> Score {
       .map(trial => wait(trial.mark(at), trial.sample.kind, duration_ticks)),
   )
   claim result.waits.is_empty() == every trial in trials { trial.mark(at) is none }
-  claim result.unsettled
+  claim result.unmarked
     == trials.count(trial => trial.mark(at) is none and trial.sample.kind is not :overload)
-  claim result.total_wait == total_wait(trials, at, duration_ticks)
+  claim result.total_wait == sum_of_waits(trials, at, duration_ticks)
   claim if every trial in trials {
     if trial.sample.kind is :overload { trial.mark(at) is none }
   } {
-    result.waits.size + result.unsettled
-      == trials.count(trial => trial.sample.kind is not :overload)
+    result.waits.size + result.unmarked == trials.count(trial => trial.sample.kind is not :overload)
   }
 
   // The hold pools the readings from each first mark on, that one included.
@@ -214,7 +219,7 @@ fn score(trials: [Trial], at: Int, duration_ticks: Int) -> Score {
   claim result.hold.lapses == trials.sum(trial => trial.verdicts[at].lapses)
   claim (result.hold.lapses == 0) == every trial in trials { trial.verdicts[at].lapses == 0 }
 
-  var waits = List<Int>(), unsettled = 0, false_approvals = 0, hold = Hold {}
+  var waits = List<Int>(), unmarked = 0, false_approvals = 0, hold = Hold {}
   for trial in trials {
     verdict = trial.verdicts[at]
     false_approvals += verdict.false_approvals.size
@@ -223,13 +228,18 @@ fn score(trials: [Trial], at: Int, duration_ticks: Int) -> Score {
       waits.push(tick + 1)
       hold.readings += duration_ticks - tick
     } else if trial.sample.kind is not :overload {
-      unsettled += 1
+      unmarked += 1
     }
   }
 
   waits.sort()
-  total_wait = waits.sum() + unsettled * duration_ticks
-  Score { waits, unsettled, total_wait, false_approvals, hold }
+  Score {
+    waits,
+    unmarked,
+    total_wait: waits.sum() + unmarked * duration_ticks,
+    false_approvals,
+    hold,
+  }
 }
 
 // The candidate didn't mark a wrong weight at any moment of any weighing.
@@ -288,11 +298,14 @@ proof fn count_timed(trials: [Trial]) {
 // Scores the candidate at this position, from a trial for each of the study's weighings.
 fn Study.score_candidate(self, conditions: Conditions, trials: [Trial], at: Int) -> Score {
   proved require 0 <= at < @candidates.size, trials.size == @weighings
-  proved require every index, trial in trials { sums_up(trial, self, conditions, at, index + 1) }
+  proved require every index, trial in trials {
+    matches_displays(trial, self, conditions, at, index + 1)
+  }
+
   claim result == score(trials, at, @bench.duration.ticks)
-  claim result.total_wait == total_wait(trials, at, @bench.duration.ticks)
+  claim result.total_wait == sum_of_waits(trials, at, @bench.duration.ticks)
   claim (result.false_approvals == 0) == is_always_right(self, conditions, @candidates[at])
-  claim (result.unsettled == 0) == marks_every_weighing(self, conditions, @candidates[at])
+  claim (result.unmarked == 0) == marks_every_weighing(self, conditions, @candidates[at])
   claim (result.hold.lapses == 0) == never_flickers(self, conditions, @candidates[at])
 
   score(trials, at, @bench.duration.ticks)
@@ -309,12 +322,12 @@ pub fn Study.compare(self, conditions: Conditions) -> Comparison uses nothing {
 
   // A candidate's score adds up its waits, each of which ends at the first mark on its display.
   claim every index, trial in result.trials {
-    every at in 0..@candidates.size { sums_up(trial, self, conditions, at, index + 1) }
+    every at in 0..@candidates.size { matches_displays(trial, self, conditions, at, index + 1) }
   }
 
   claim result.scores.size == @candidates.size
   claim every at, each_score in result.scores {
-    each_score.total_wait == total_wait(result.trials, at, @bench.duration.ticks)
+    each_score.total_wait == sum_of_waits(result.trials, at, @bench.duration.ticks)
   }
 
   claim every at, each_score in result.scores {
@@ -324,22 +337,22 @@ pub fn Study.compare(self, conditions: Conditions) -> Comparison uses nothing {
   // All are timed on the same number of weighings, so the least total wait is the least mean wait.
   // That's so in any room.
   claim every each_score in result.scores {
-    each_score.waits.size + each_score.unsettled == timed_count(@weighings)
+    each_score.waits.size + each_score.unmarked == timed_count(@weighings)
   }
 
   claim every each_score in result.scores {
-    each_score.waits.size + each_score.unsettled
+    each_score.waits.size + each_score.unmarked
       == result.trials.count(trial => trial.sample.kind is not :overload)
   }
 
   // A score is clean only if the candidate's displays were.
   claim every at, each_score in result.scores {
     (each_score.false_approvals == 0) == is_always_right(self, conditions, @candidates[at])
-      and (each_score.unsettled == 0) == marks_every_weighing(self, conditions, @candidates[at])
+      and (each_score.unmarked == 0) == marks_every_weighing(self, conditions, @candidates[at])
   }
 
   claim every at, each_score in result.scores {
-    if each_score.unsettled == 0 { leaves_nobody_waiting(self, conditions, @candidates[at]) }
+    if each_score.unmarked == 0 { leaves_nobody_waiting(self, conditions, @candidates[at]) }
   }
 
   // A mark that ever went off again can't pass for one that always held.

@@ -2,20 +2,20 @@ import ./benches { brisk, candidate, careful, endless, lively_room, reckless, st
 
 test "a weighing with no mark counts as its whole duration, and an overload doesn't count" {
   expect study_of([endless(), reckless()]).compare(still_room()).scores[0]
-    == Score { waits: [], unsettled: 9, total_wait: 9 * 120, false_approvals: 0 }
+    == Score { waits: [], unmarked: 9, total_wait: 9 * 120, false_approvals: 0 }
 }
 
 test "giving up on weighings doesn't make a candidate look quick" {
   quitter = Trial {
     sample: Sample { kind: :solid, nanograms: 1 },
-    verdicts: [settled(none), settled(29)],
+    verdicts: [marked_at(none), marked_at(29)],
   }
 
-  easy = Trial { ..quitter, verdicts: [settled(9), settled(19)] }
+  easy = Trial { ..quitter, verdicts: [marked_at(9), marked_at(19)] }
   scores = [score([quitter, easy], 0, 100), score([quitter, easy], 1, 100)]
   expect scores[0] == Score {
     waits: [10],
-    unsettled: 1,
+    unmarked: 1,
     total_wait: 110,
     false_approvals: 0,
     hold: Hold { readings: 91 },
@@ -23,14 +23,14 @@ test "giving up on weighings doesn't make a candidate look quick" {
 
   expect scores[1] == Score {
     waits: [20, 30],
-    unsettled: 0,
+    unmarked: 0,
     total_wait: 50,
     false_approvals: 0,
     hold: Hold { readings: 71 + 81 },
   }
 }
 
-fn settled(first_stable_tick: Int?) -> Verdict {
+fn marked_at(first_stable_tick: Int?) -> Verdict {
   Verdict { first_stable_tick, false_approvals: [] }
 }
 

@@ -13,7 +13,7 @@ pub data Finding { room: Room, comparison: Comparison }
 // How a candidate did over all the rooms. Its overall mean is weighted_wait / weighted_count.
 pub data Standing {
   marked: Int = 0,          // weighings in working rooms that got the mark
-  unsettled: Int = 0,       // and those that didn't, leaving out overloads
+  unmarked: Int = 0,        // and those that didn't, leaving out overloads
   weighted_wait: Int = 0,   // each room's total wait, times its share
   weighted_count: Int = 0,  // each room's number of timed weighings, times its share
   ruled_out_in: List<Room> = [],
@@ -33,12 +33,12 @@ pub fn Survey.is_plain(self) -> Bool { @rooms.any(room => room.name is none) }
 // The trials can't say how long a missing mark would have taken, or whether it would have been
 // right. But where no work is done, a balance may fairly hold the mark back.
 fn rules_out(room: Room, score: Score) -> Bool {
-  score.false_approvals != 0 or (room.is_working() and score.unsettled != 0)
+  score.false_approvals != 0 or (room.is_working() and score.unmarked != 0)
 }
 
 spec fn Finding.score(self, at: Int) -> Score {
   @comparison.scores.get(at)
-    else Score { waits: [], unsettled: 0, total_wait: 0, false_approvals: 0 }
+    else Score { waits: [], unmarked: 0, total_wait: 0, false_approvals: 0 }
 }
 
 spec fn weighted_wait(findings: [Finding], at: Int) -> Int {
@@ -50,7 +50,7 @@ pub fn standing(findings: [Finding], at: Int) -> Standing {
   claim result.weighted_wait == weighted_wait(findings, at)
   claim result.ruled_out_in.is_empty() == every finding in findings {
     finding.score(at).false_approvals == 0
-      and (finding.room.share == 0 or finding.score(at).unsettled == 0)
+      and (finding.room.share == 0 or finding.score(at).unmarked == 0)
   }
 
   var total = Standing {}
@@ -60,9 +60,9 @@ pub fn standing(findings: [Finding], at: Int) -> Standing {
     if rules_out(room, score) { total.ruled_out_in.push(room) }
     if not room.is_working() { continue }
     total.marked += score.waits.size
-    total.unsettled += score.unsettled
+    total.unmarked += score.unmarked
     total.weighted_wait += room.share * score.total_wait
-    total.weighted_count += room.share * (score.waits.size + score.unsettled)
+    total.weighted_count += room.share * (score.waits.size + score.unmarked)
   }
 
   total
@@ -121,7 +121,7 @@ pub fn Survey.compare(self) -> Outcome uses nothing {
   // Every mean has the same divisor, so the least weighted wait is the least overall mean.
   claim every finding in result.findings {
     every score in finding.comparison.scores {
-      score.waits.size + score.unsettled == study.timed_count(@study.weighings)
+      score.waits.size + score.unmarked == study.timed_count(@study.weighings)
     }
   }
 

@@ -4,10 +4,10 @@ import ./units { Span }
 import ./weighing { Bench }
 
 // A score with two weighings.
-fn waited(ticks: Int, unsettled: Int = 0, false_approvals: Int = 0) -> Score {
+fn waited(ticks: Int, unmarked: Int = 0, false_approvals: Int = 0) -> Score {
   Score {
-    waits: List.filled(2 - unsettled, ticks),
-    unsettled,
+    waits: List.filled(2 - unmarked, ticks),
+    unmarked,
     total_wait: 2 * ticks,
     false_approvals,
   }
@@ -53,8 +53,8 @@ test "a candidate that never shows the mark isn't recommended" {
 }
 
 test "a candidate that gives up on a weighing loses, however quick it is in the others" {
-  quitter = Score { waits: [10], unsettled: 1, total_wait: 110, false_approvals: 0 }
-  steady = Score { waits: [20, 30], unsettled: 0, total_wait: 50, false_approvals: 0 }
+  quitter = Score { waits: [10], unmarked: 1, total_wait: 110, false_approvals: 0 }
+  steady = Score { waits: [20, 30], unmarked: 0, total_wait: 50, false_approvals: 0 }
   expect winner_of_two([found("lab", 1, [quitter, steady])]) == 1
 }
 
@@ -79,15 +79,15 @@ test "the recommended candidate's waits are the ones that a longer watch finds" 
 test "any room rules out by a false approval, and only a working one by a missing mark" {
   findings = [
     found("wrong-idle", 0, [waited(10, false_approvals: 1)]),
-    found("slow-idle", 0, [waited(10, unsettled: 2)]),
+    found("slow-idle", 0, [waited(10, unmarked: 2)]),
     found("clean", 2, [waited(20)]),
-    found("slow", 3, [waited(30, unsettled: 1)]),
+    found("slow", 3, [waited(30, unmarked: 1)]),
     found("wrong", 1, [waited(40, false_approvals: 1)]),
   ]
   total = standing(findings, 0)
   expect total.ruled_out_in.filter_map(room => room.name) == ["wrong-idle", "slow", "wrong"]
   expect Standing { ..total, ruled_out_in: [] }
-    == Standing { marked: 5, unsettled: 1, weighted_wait: 2 * 40 + 3 * 60 + 80, weighted_count: 12 }
+    == Standing { marked: 5, unmarked: 1, weighted_wait: 2 * 40 + 3 * 60 + 80, weighted_count: 12 }
 }
 
 test "the shares decide between candidates that are quick in different rooms" {
@@ -104,7 +104,7 @@ test "a lead that's too small to print still wins" {
 }
 
 test "none is recommended if each candidate is ruled out somewhere" {
-  lab = found("lab", 1, [waited(10, unsettled: 1), waited(10)])
+  lab = found("lab", 1, [waited(10, unmarked: 1), waited(10)])
   floor = found("floor", 0, [waited(10), waited(10, false_approvals: 1)])
   expect winner_of_two([lab, floor]) is none
 }

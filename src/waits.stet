@@ -22,16 +22,16 @@ fn Wait.new(ticks: Int, is_cut_short: Bool, divided_by: Int = 1) -> Wait {
 }
 
 // The first weighing is never an overload, so this is at least 1.
-fn timed_weighings(score: Score) -> Int { score.waits.size + score.unsettled }
+fn timed_weighings(score: Score) -> Int { score.waits.size + score.unmarked }
 
 pub fn mean(score: Score) -> Wait {
-  Wait(score.total_wait, is_cut_short: score.unsettled > 0, divided_by: timed_weighings(score))
+  Wait(score.total_wait, is_cut_short: score.unmarked > 0, divided_by: timed_weighings(score))
 }
 
 pub fn overall_mean(standing: Standing) -> Wait {
   Wait(
     standing.weighted_wait,
-    is_cut_short: standing.unsettled > 0,
+    is_cut_short: standing.unmarked > 0,
     divided_by: standing.weighted_count,
   )
 }
