@@ -32,7 +32,6 @@ These are the ones that neither SPEC.md nor README.md gives.
 - Each confidence bound allows for how many candidates were tried. It's rounded up, and has at least two significant digits, so it never reads as zero.
 
 ### Options
-- The tolerance is two steps unless it's set.
 - Masses are whole nanograms up to 1000 kg, times are at most 3600 s, a filter has at most 16 passes, and the capacity is at least two steps. The servo is from 1 to 20 Hz with a damping from 0.3 to 2, where the loop is stable, and vibration is at most 1 m/s². Anything else is refused, and never rounded.
 - A share is written in digits alone, with no sign or point. `--room lab:` has an empty item, and is refused.
 - `--trace` takes any weighing's number, even one above `-n`. It refuses the same rooms as a comparison does, such as those whose shares are all 0.

@@ -1,19 +1,23 @@
 # When the Balance Settles
 
-`settle` simulates a precision balance, to find a display filter and a stability test that show the stable mark quickly and never on a wrong weight. It tries every filter with every test on the same seeded weighings. It lists each false approval, gives each candidate's waiting time, and recommends the quickest candidate that had no false approval and showed the mark in every weighing that isn't an overload. With `--room`, it chooses one candidate for several rooms.
+When you put something on a precision balance, the display wobbles for a few seconds. Then the balance lights a *stable mark*, to say that the weight can be trusted. If the mark comes too soon, people write down wrong weights, and if it comes too late, they wait for nothing.
 
-## Running it
+`settle` helps a balance's maker choose the two settings that decide this. A *filter* smooths the readings, and a *stability test* decides when the display is steady enough for the mark. One filter with one test is a *candidate*. The program simulates a balance, tries every candidate on the same weighings, and recommends the quickest one that marked every load within the balance's capacity, and never marked a wrong weight.
+
+## A first run
+
+Build the program, and compare two candidates on three weighings:
 
     stet build -o tmp/settle
-
-    tmp/settle                  # 16 built-in candidates on a 220 g balance with a 0.1 mg step
-    tmp/settle -n 5000          # more weighings, which catch rarer mistakes
     tmp/settle -n 3 -f mean:0.5s:2 -t band:50ms:100 -t band:1s:1
-    tmp/settle --trace 2 -f mean:0.5s:2 -t band:50ms:100    # weighing 2, reading by reading
-    tmp/settle --capacity 3kg --step 10mg --vibration 500 --draft 2mg
-    tmp/settle --help
 
-After its settings, the third prints:
+The filter, `-f mean:0.5s:2`, averages the last half second of readings, and then averages the result again. It's tried with two tests, which count in *digits*. A digit is one step of the display, which here is 0.1 mg. The hasty test, `-t band:50ms:100`, gives the mark when the display has stayed within 100 digits for 50 ms. The patient one, `-t band:1s:1`, waits until it has stayed within one digit for a second.
+
+The run prints:
+
+    Balance: 220g in steps of 0.1mg, servo 6 Hz, damping 0.8
+    Room:    vibration 60 um/s^2, draft 0.02mg, noise 0.1mg, evaporation up to 0.1mg/s
+    Trials:  3 weighings of 12s from seed 1, with a tolerance of 0.2mg
 
     False approvals, each with its worst reading:
     filter       test            weighing  sample       from s  to s  shown g        true g   error mg
@@ -31,28 +35,30 @@ After its settings, the third prints:
     It could still be wrong in up to 70.76% of weighings that last 12s (95% confidence). More --weighings narrow that.
     That is for a mix of samples. The bound is 84.19% for solids alone, and 97.50% for evaporating samples alone.
 
-A false approval is an unbroken run of readings that had the mark while they were further from the true load than `--tolerance`. "No mark" counts the weighings that ended without one. Each of those counts as the whole `--duration`, and `>` shows that the real wait is longer. The trials can't say how much longer, so a candidate that missed a mark keeps its row but isn't recommended. A longer `--duration` may let a passed-over candidate qualify. The ranking and the confidence bounds cover only the time that was watched, so set `--duration` to as long as a sample may stay on the pan.
+The report has four parts.
 
-"Held" says how well the mark stays on once it has come. It pools the readings from each weighing's first mark to its end, that first one included, and gives the percentage that had the mark, right or wrong. It's rounded down, so `100%` means that no mark ever went off again. A weighing with no mark adds nothing, and `-` means that none had one. It doesn't affect the recommendation, so look at it before you ship a winner: `-n 1000 -f mean:0.4s:3 -t trend:0.75s:0` is recommended, with a mark that's held for just 50%.
+1. **The settings** describe the simulated balance and its room. The *tolerance* is how far a marked weight may be from the true one and still be right. It's two digits unless you set `--tolerance`.
+2. **The false approvals** are the mistakes. A *false approval* is an unbroken run of readings that had the mark while they were off by more than the tolerance. The hasty test made one in every weighing. In the first, it marked 16.2368 g when 16.2403 g was on the pan.
+3. **The table of waits** says how many seconds each candidate took to show the mark. It leaves out *overloads*, which are loads above the balance's capacity and must never get the mark. `no mark` counts the weighings in which the mark never came, and `false` counts the false approvals. `held` says how much of the time the mark stayed on once it had come.
+4. **The recommendation** is the patient test, since the quicker one made mistakes. The last two lines are *confidence bounds*, which say how often it could still be wrong. Three weighings show very little, so the bounds here are wide.
 
-The first confidence bound is for the run's mix of samples, about two solids to each that evaporates. One kind may go wrong far more often than the mix does, so the last line gives a bound for each, from the number of weighings of that kind. If you weigh solvents, go by the one for evaporating samples. With `-n 1` or `-n 2` none is tried, and the line says so. Each bound has its own 95%, so the confidence that all three hold at once may be lower. Each is for the model's spread of loads and evaporation rates, where light loads are commoner and the rates are spread evenly from zero to `--evaporation`. Samples that are all heavy, or all at the top rate, may be wrong more often.
+For a real choice, use thousands of weighings, and [confirm the winner](#confirming-a-winner). Read [the warnings](#before-you-trust-a-report) too.
 
-The exit code is 0 if a candidate is recommended or a trace is printed, 1 if none can be recommended, 2 for a wrong option and 3 if the report or the trace couldn't be written. 100,000 weighings of the built-in candidates take 30 to 45 s on four cores, and 145 MB. Both grow with `-n`, which has no cap, with the number of rooms and with the number of false approvals, and the exit code is 102 if memory runs out.
+## Other runs
 
-## Confirming a winner
+| To | Run |
+|-|-|
+| Try the 16 built-in candidates on 100 weighings, on a 220 g balance with a 0.1 mg step | `tmp/settle` |
+| Catch rarer mistakes with more weighings | `tmp/settle -n 5000` |
+| Simulate another balance in a rougher room | `tmp/settle --capacity 3kg --step 10mg --vibration 500 --draft 2mg` |
+| Print a *trace*, which shows one weighing reading by reading | `tmp/settle --trace 2 -f mean:0.5s:2 -t band:50ms:100` |
+| List every option | `tmp/settle --help` |
 
-A default run is only a first look. Its 100 weighings are too few to catch a rare mistake, so its winner depends on the seed. Seeds 1 to 100 give six different winners. Seed 3's is wrong in 1.3% of weighings and seed 1's in 0.08%, yet both read "up to 6.21%".
-
-Confirm a winner by running it alone, on another seed, with a larger `-n`, and with the other options as they were:
-
-    tmp/settle                                                  # recommends this candidate
-    tmp/settle -f mean:0.5s:3 -t band:1s:1 --seed 2 -n 5000     # tries it on new weighings
-
-Here the second run finds four false approvals, all on evaporating samples, and recommends nothing, so that winner isn't confirmed. One that passes is recommended again, with narrower bounds.
+The exit code is 0 if a candidate is recommended or a trace is printed, 1 if none can be recommended, 2 for a wrong option and 3 if the report or the trace couldn't be written.
 
 ## Candidates
 
-Repeat `-f` and `-t` for as many as you like. The balance takes a reading every 50 ms, so times are multiples of that. A digit is one display step.
+Repeat `-f` and `-t` for as many as you like, and each filter is tried with each test. If you leave either out, the built-in ones stand in for it. The balance takes a reading every 50 ms, so times are multiples of that.
 
 | Option | Meaning |
 |-|-|
@@ -64,6 +70,17 @@ Repeat `-f` and `-t` for as many as you like. The balance takes a reading every 
 | `-t band:TIME:DIGITS:MASS`, `-t trend:TIME:DIGITS:MASS` | The same test, with one more digit for each whole MASS that the display shows |
 
 A heavy load shakes more than a light one, and a fourth part lets a test give way only as the load grows. `band:2s:1:100g` allows 1 digit for 40 g, 2 for 130 g and 3 for 210 g. A test never sees the true load, so it goes by the weight that's displayed at that reading, and one below zero adds nothing. MASS is written as for `--capacity`, and must be more than zero. It may be above the capacity, and needn't be a multiple of the step. It's printed as other masses are, so `0.1kg` becomes `100g`. The tolerance doesn't grow with the load, and these tests are judged and ranked like any other.
+
+## Confirming a winner
+
+A default run is only a first look. Its 100 weighings are too few to catch a rare mistake, so its winner depends on the seed. Seeds 1 to 100 give six different winners. Seed 3's is wrong in 1.3% of weighings and seed 1's in 0.08%, yet both read "up to 6.21%".
+
+Confirm a winner by running it alone, on another seed, with a larger `-n`, and with the other options as they were:
+
+    tmp/settle                                                  # recommends this candidate
+    tmp/settle -f mean:0.5s:3 -t band:1s:1 --seed 2 -n 5000     # tries it on new weighings
+
+Here the second run finds four false approvals, all on evaporating samples, and recommends nothing, so that winner isn't confirmed. One that passes is recommended again, with narrower bounds.
 
 ## Rooms
 
@@ -81,7 +98,7 @@ A name has only a to z, digits and hyphens, and begins with a letter.
 
 A room with a share above 0 is a working room, and there has to be one. No name may be repeated, and nor may a key in one room.
 
-Every candidate is tried on `-n` weighings in each room, the same ones that a plain run with that room's values has. Any room rules a candidate out by a false approval. Only a working room rules it out by a missing mark, overloads aside. Of the rest, the one with the least overall mean is recommended, and the first in a tie. The overall mean is the mean of the rooms' exact mean waits, weighted by share, and has `>` if a mark was missed in a working room.
+Every candidate is tried on `-n` weighings in each room. They're the same ones that a *plain run*, or one without `--room`, has with that room's values. Any room rules a candidate out by a false approval. Only a working room rules it out by a missing mark, overloads aside. Of the rest, the one with the least overall mean is recommended, and the first in a tie. The overall mean is the mean of the rooms' exact mean waits, weighted by share, and has `>` if a mark was missed in a working room.
 
 The report gives each room its own line, and both tables gain a first column, `room`. The run above then ends with:
 
@@ -96,6 +113,16 @@ The report gives each room its own line, and both tables gain a first column, `r
     That is for a mix of samples. The bound is 26.47% for solids alone, and 45.93% for evaporating samples alone.
 
 The confidence bounds hold for each room. They're those of a plain run with the same `-n` and candidates, since the rooms share their weighings, and so more rooms don't narrow them. `--trace` prints each room's line and then its trace.
+
+## Before you trust a report
+
+**The report covers only the time that was watched.** Each weighing is watched for `--duration`, and one that ends with no mark counts as that whole time. A `>` before a figure shows that the real wait is longer. The trials can't say how much longer, so a candidate that missed a mark keeps its row but isn't recommended. A longer `--duration` may let a passed-over candidate qualify. The ranking and the confidence bounds say nothing about later readings, so set `--duration` to as long as a sample may stay on the pan.
+
+**A winner's mark may flicker.** `held` pools the readings from each weighing's first mark to its end, that first one included, and gives the percentage that had the mark, right or wrong. It's rounded down, so `100%` means that no mark ever went off again. A weighing with no mark adds nothing, and `-` means that none had one. `held` doesn't affect the recommendation, so look at it before you ship a winner: `-n 1000 -f mean:0.4s:3 -t trend:0.75s:0` is recommended, with a mark that's held for just 50%.
+
+**Some samples go wrong more often than others.** The first confidence bound is for the run's mix of samples, about two solids to each that evaporates. One kind may go wrong far more often than the mix does, so the last line gives a bound for each, from the number of weighings of that kind. If you weigh solvents, go by the one for evaporating samples. With `-n 1` or `-n 2` none is tried, and the line says so. Each bound has its own 95%, so the confidence that all three hold at once may be lower. Each is for the model's spread of loads and evaporation rates, where light loads are commoner and the rates are spread evenly from zero to `--evaporation`. Samples that are all heavy, or all at the top rate, may be wrong more often.
+
+**A large run takes time and memory.** A run of 100,000 weighings of the built-in candidates takes 30 to 45 s on four cores, and 145 MB. Both grow with `-n`, which has no cap, with the number of rooms and with the number of false approvals, and the exit code is 102 if memory runs out.
 
 ## The model
 
@@ -114,6 +141,8 @@ The model has these limits:
 - An evaporating sample's right reading is its mass at that moment, so the mass that it lost during the wait doesn't count as an error.
 
 ## What's proved and what's tested
+
+A proof covers every case of its rule, while a test tries only examples. `stet prove` checks the proofs, and `stet test --scripts` runs the tests.
 
 The rules under the next three headings are proved, for every run that finishes. They're about the weighings that a run simulates, each for its `--duration`. They start from the options once those have been read, and from the simulation's true loads and coil signal. Reading the options, simulating the balance and printing the values are only tested, as the last list says.
 
@@ -144,17 +173,16 @@ The rules under the next three headings are proved, for every run that finishes.
 - It ends with the recommendation, which names the candidate that was chosen.
 - The report that's written is the one for the options that were given, and it's written whole unless the write fails.
 
-Checked on every call, with a panic if it fails: that an overload is by a nanogram to half the capacity, and that a reading fits in 64 bits. The build also refuses code outside the study and the trace that simulates a weighing, so a filter or a stability test can't find out the true load that way.
+Two more rules are checked on every call, and the program panics if one fails. An overload is by a nanogram to half the capacity, and a reading fits in 64 bits. The build also refuses code outside the study and the trace that simulates a weighing, so a filter or a stability test can't find out the true load that way.
 
-Only tested:
-- Reading the options and refusing bad ones, including each `--room` and a test's MASS, and the built-in candidates.
-- That the seed and the options of the servo and the room have their effect on the simulation.
-- The physics, against the loop's transfer function at several frequencies, dampings and loads.
-- The spread of the samples, how they evaporate, and the strength and timing of each disturbance.
-- The filters and the trend test, against plain versions, and which way a reading halfway between two steps rounds.
-- How weights and candidates' names are printed, the tables' layout, and what a false approval's row says, including its room, times and weights.
-- The printed means, percentiles, counts and `held`, the confidence bounds and the trace, including that each bound still holds once it's rounded. One test works the report's tables and its recommendation out again from the traces of its weighings.
-- The rooms' lines, their printed rows, the printed overall means and the lists of rooms that ruled a candidate out. One test works the three tables and the recommendation out again from a plain run in each room.
-- What `--help` says of a slow servo's settling and of the gust, against traces.
-- That a seed repeats its report, on all cores.
-- That the command gets as far as writing the report, and its exit code.
+**What's only tested**
+- Tests check how the options are read and bad ones refused, including each `--room` and a test's MASS, and which candidates are built in.
+- They check that the seed and the options of the servo and the room have their effect on the simulation.
+- They compare the physics with the loop's transfer function, at several frequencies, dampings and loads.
+- They measure the spread of the samples, how they evaporate, and the strength and timing of each disturbance.
+- They compare the filters and the trend test with plain versions, and check which way a reading halfway between two steps rounds.
+- They check how weights and candidates' names are printed, the tables' layout, and what a false approval's row says, including its room, times and weights.
+- They check the printed means, percentiles, counts and `held`, the confidence bounds and the trace, including that each bound still holds once it's rounded. One test works the report's tables and its recommendation out again from the traces of its weighings.
+- They check the rooms' lines, their printed rows, the printed overall means and the lists of rooms that ruled a candidate out. One test works the three tables and the recommendation out again from a plain run in each room.
+- They compare what `--help` says of a slow servo's settling and of the gust with traces.
+- They check that a seed repeats its report on all cores, that the command gets as far as writing the report, and its exit code.

@@ -45,6 +45,7 @@ test "a bound says so if no evaporating sample was tried" {
     """)
 }
 
+// This is also README.md's first run.
 test "one evaporating sample is enough for a bound" {
   expect settle("-n 3 -f mean:0.5s:2 -t band:50ms:100 -t band:1s:1") == success("""
     Balance: 220g in steps of 0.1mg, servo 6 Hz, damping 0.8

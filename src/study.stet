@@ -1,6 +1,6 @@
 // Runs every candidate on the same weighings in one room, and scores them.
 //
-// The claims in this file are promises that README.md makes, except for those under the last
+// The claims in this file are promises about what a user sees, except for those under the last
 // heading, which are steps in their proof.
 import parallel
 import ./display { Candidate, Display }
